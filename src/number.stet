@@ -1,0 +1,87 @@
+// Exact decimal numbers, as people spell them in the names of folders.
+
+const decimal_digits = ascii_set("0123456789")
+
+// A longer run of digits after an "e" is more likely part of a hash than an exponent.
+const max_exponent_digits = 3
+
+// The value is 0.DIGITS times ten to the power `scale`. The digits neither start nor end with 0,
+// and zero has none, no sign and a scale of 0. So each value has one form, which `==` can compare.
+pub type Number { is_negative: Bool, digits: Text, scale: Int }
+
+// Reads a whole text such as 20, 020.50, +20, -.5, 2e1, or 20p5 for 20.5.
+pub fn Number.read(text: Str) -> Number? {
+  if end_of_number(text, 0) != text.size { return none }
+  plain = text.lower_ascii().replace("p", ".")
+  (mantissa, exponent) = plain.cut('e')
+  (whole, fraction) = mantissa.trim_chars(ascii_set("+-")).cut('.')
+  all_digits = "{whole}{fraction else ""}"
+  digits = all_digits.trim_chars("0")
+  if digits.is_empty() { return Number { is_negative: false, digits: "", scale: 0 } }
+
+  power = (exponent else "0").to_int() else panic("an exponent has at most three digits")
+  scale = whole.size - all_digits.skip(0, "0") + power
+  Number { is_negative: text.starts_with("-"), digits, scale }
+}
+
+// Returns where the longest number that starts at `start` ends, or none if none starts there.
+pub fn end_of_number(text: Str, start: Size, p_is_point: Bool = true) -> Size? {
+  first_digit = if text.get(start) is some('+' | '-') { start + 1 } else { start }
+  var end = text.skip(first_digit, decimal_digits)
+  has_whole_part = end > first_digit
+  is_point = text.get(end) is some('.')
+    or (p_is_point and has_whole_part and text.get(end) is some('p' | 'P'))
+  if is_point and is_digit_at(text, end + 1) {
+    end = text.skip(end + 1, decimal_digits)
+  } else if not has_whole_part {
+    return none
+  } else if text.get(end) is some('.') and is_bare_point(text, end) {
+    end += 1
+  }
+
+  end_of_exponent(text, end) else end
+}
+
+// Fortran writes twenty as "20." or "20.e0", but the dot in "20.old" isn't part of the number.
+fn is_bare_point(text: Str, at: Size) -> Bool {
+  next = text.get(at + 1) else return true
+  not next.is_letter() or end_of_exponent(text, at + 1) is not none
+}
+
+fn end_of_exponent(text: Str, start: Size) -> Size? {
+  if text.get(start) is not some('e' | 'E') { return none }
+  first_digit = if text.get(start + 1) is some('+' | '-') { start + 2 } else { start + 1 }
+  end = text.skip(first_digit, decimal_digits)
+  if 1 <= end - first_digit <= max_exponent_digits { end } else { none }
+}
+
+fn is_digit_at(text: Str, at: Int) -> Bool { text.get(at) is some('0'..='9') }
+
+pub fn Number.is_below(self, other: Number) -> Bool {
+  if @sign() != other.sign() { return @sign() < other.sign() }
+  if @is_negative { other.is_nearer_zero(self) } else { @is_nearer_zero(other) }
+}
+
+fn Number.is_nearer_zero(self, other: Number) -> Bool {
+  if @scale != other.scale { @scale < other.scale } else { @digits < other.digits }
+}
+
+fn Number.sign(self) -> Int {
+  if @digits.is_empty() { 0 } else if @is_negative { -1 } else { 1 }
+}
+
+// Returns the usual spelling, which has an exponent only if the number is very large or small.
+pub fn Number.text(self) -> Text {
+  if @digits.is_empty() { return "0" }
+  sign = if @is_negative { "-" } else { "" }
+  if @scale < -3 or @scale > 15 {
+    point = if @digits.size > 1 { "." } else { "" }
+    "{sign}{@digits[..1]}{point}{@digits[1..]}e{@scale - 1}"
+  } else if @scale <= 0 {
+    "{sign}0.{"0".repeat(-@scale)}{@digits}"
+  } else if @scale >= @digits.size {
+    "{sign}{@digits.pad_end(@scale, '0')}"
+  } else {
+    "{sign}{@digits[..@scale]}.{@digits[@scale..]}"
+  }
+}
