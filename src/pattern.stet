@@ -1,0 +1,108 @@
+// The form of the runs' names, such as V{voltage}_pw{pulse}_d{nozzle}.
+import ./number { Number }
+
+pub type Part = literal(Text) | setting(name: Text) | anything
+pub data Pattern { parts: List<Part> }
+
+// A setting's value, and how one name spells it.
+pub data Reading { value: Number, spelling: Text }
+
+pub table Problem | message: Str {
+  bad_braces      | "each setting needs a name between braces, as in V\{voltage}"
+  no_settings     | "it has no setting, such as \{voltage}"
+  repeated_name   | "two settings have the same name"
+  nothing_between | "two settings have nothing between them"
+}
+
+const special = ascii_set("\{}*")
+
+// Reads a pattern in which {name} stands for a setting's value, and * for any text.
+pub fn Pattern.parse(text: Str) -> Pattern {
+  var pattern = Pattern { parts: [] }, rest = text
+  while not rest.is_empty() {
+    if rest.strip_prefix("*") is some(after) {
+      pattern.parts.push(:anything)
+      rest = after
+    } else if rest.strip_prefix("\{") is some(inside) {
+      (name, some(after)) = inside.cut('}') else fail Problem.bad_braces
+      if name.is_empty() or name.find_in(special) is not none { fail Problem.bad_braces }
+      if pattern.setting_names().has(name) { fail Problem.repeated_name }
+      if pattern.parts.last() is some(:setting(_)) { fail Problem.nothing_between }
+      pattern.parts.push(:setting(name))
+      rest = after
+    } else {
+      end = rest.find_in(special) else rest.size
+      if end == 0 { fail Problem.bad_braces }
+      pattern.parts.push(:literal(rest[..end]))
+      rest = rest[end..]
+    }
+  }
+
+  if pattern.setting_names().is_empty() { fail Problem.no_settings }
+  pattern
+}
+
+pub fn Pattern.setting_names(self) -> List<Text> {
+  var names = List<Text>()
+  for part in @parts {
+    if part is :setting(name) { names.push(name) }
+  }
+
+  names
+}
+
+pub fn Pattern.text(self) -> Text {
+  @fill(@setting_names().map(name => "\{{name}}"), anything: "*")
+}
+
+// Returns the name that has these spellings, one for each setting.
+pub fn Pattern.fill(self, spellings: [Text], anything: Str = "") -> Text {
+  var name = "", used = 0
+  for part in @parts {
+    match part {
+      :literal(text) => name.add(text)
+      :anything => name.add(anything)
+      :setting(_) => {
+        name.add(spellings[used])
+        used += 1
+      }
+    }
+  }
+
+  name
+}
+
+// Returns the value of each setting, or none if the name doesn't fit.
+pub fn Pattern.read(self, name: Str) -> List<Reading>? { read_parts(@parts, name) }
+
+fn read_parts(parts: [Part], name: Str) -> List<Reading>? {
+  var readings = List<Reading>(), rest = name
+  for at, part in parts {
+    match part {
+      :literal(text) => rest = try rest.strip_prefix(text)
+      :setting(_) => {
+        end = try number.end_of_number(rest, 0, p_is_point: not starts_with_p(parts[at + 1..]))
+        value = Number.read(rest[..end]) else panic("a number ends there")
+        readings.push(Reading { value, spelling: rest[..end] })
+        rest = rest[end..]
+      }
+      :anything => return readings + try read_after_skipping(parts[at + 1..], rest)
+    }
+  }
+
+  if rest.is_empty() { readings } else { none }
+}
+
+// Skips as little of the name as it can.
+fn read_after_skipping(parts: [Part], name: Str) -> List<Reading>? {
+  var skipped = 0
+  for char in name.chars {
+    if read_parts(parts, name[skipped..]) is some(readings) { return readings }
+    skipped += char.utf8_size()
+  }
+
+  read_parts(parts, "")
+}
+
+// In v{voltage}p{pulse}, the p after the voltage starts the pulse, and isn't a decimal point.
+fn starts_with_p(parts: [Part]) -> Bool { parts is [:literal("p" | "P"), :setting(_), ..] }

@@ -1,0 +1,44 @@
+fn values(pattern: Str, name: Str) -> Text? {
+  readings = try Pattern.parse(pattern).read(name)
+  readings.map(reading => reading.value.text()).join(" ")
+}
+
+test "a name gives a value for each setting" {
+  expect values(`V{v}_pw{p}_d{d}`, "V20.0_pw3p5_d025") == "20 3.5 25"
+  expect values(`V={v},t={t}s`, "V=-20,t=3.5e-6s") == "-20 3.5e-6"
+  expect values(`V-{v}-d-{d}`, "V-20-d-25") == "20 25"
+  expect values(`{t}µs`, "3µs") == "3"
+}
+
+test "the whole name has to fit" {
+  name = each("V20_d25_old", "xV20_d25", "V20", "V_d25", "v20_d25", "")
+  expect values(`V{v}_d{d}`, name) is none
+}
+
+test "a p between two settings isn't a decimal point" {
+  expect values(`v{v}p{p}n{n}`, "v20p3n25") == "20 3 25"
+  expect values(`v{v}p{p}n{n}`, "v20p3p5n25") == "20 3.5 25"
+}
+
+test "a star stands for any text" {
+  expect values(`*_V{v}*`, "essai_é_017_V20.5_retry2") == "20.5"
+  expect values(`*{v}um`, "a1_12.5um") == "12.5"
+  expect values(`V{v}*`, "V20") == "20"
+}
+
+test "a pattern prints as it was written, and makes names that fit it" {
+  pattern = Pattern.parse(`run*_V{voltage}_d{nozzle}`)
+  expect pattern.text() == `run*_V{voltage}_d{nozzle}`
+  expect pattern.fill(["20.0", "25"]) == "run_V20.0_d25"
+}
+
+test "a mistaken pattern is refused" {
+  expect Pattern.parse(each(`V{v`, `V}`, `V{}`, `{a{b}`)) fails :bad_braces
+  expect Pattern.parse(each("", "V*")) fails :no_settings
+  expect Pattern.parse(`{a}_{a}`) fails :repeated_name
+  expect Pattern.parse(`{a}{b}`) fails :nothing_between
+}
+
+test "any pattern and name are read or refused" (pattern: Text, name: Text) {
+  _ = values("{pattern}\{x}*", name) catch _ { none }
+}
