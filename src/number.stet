@@ -85,3 +85,5 @@ pub fn Number.text(self) -> Text {
     "{sign}{@digits[..@scale]}.{@digits[@scale..]}"
   }
 }
+
+pub fn Number.magnitude(self) -> Number { Number { ..self, is_negative: false } }

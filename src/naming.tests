@@ -1,0 +1,63 @@
+fn inferred(names: Str) -> Text? { infer(names.words().map(name => copy name))?.text() }
+
+test "settings are named after the words before them" {
+  expect inferred("V20_pw3.5_d25 V20.0_pw4_d30") == `V{V}_pw{pw}_d{d}`
+  expect inferred("drop_V20V_pw3us.sim") == `drop_V{V}V_pw{pw}us.sim`
+  expect inferred("voltage=-20V,pulse_width=3e-6") == `voltage={voltage}V,pulse_width={pulse_width}`
+  expect inferred("voltage_20_nozzle_25") == `voltage_{voltage}_nozzle_{nozzle}`
+  expect inferred("v=20d=25") == `v={v}d={d}`
+}
+
+test "or after their units, or their positions" {
+  expect inferred("drop_20V_3.5us_25µm") == `drop_{V}V_{us}us_{µm}µm`
+  expect inferred("20V3us") == `{V}V{us}us`
+  expect inferred("20-3_25") == `{setting1}-{setting2}_{setting3}`
+  expect inferred("x1_x2") == `x{x}_x{x_2}`
+}
+
+test "the commonest form wins, and in a tie the one with more settings" {
+  expect inferred("plots old_2025 V20_d25_bak V20_d25 V30_d25") == `V{V}_d{d}`
+  expect inferred("archive2025 V20_d25") == `V{V}_d{d}`
+  expect inferred("plots mesh") is none
+  expect inferred("") is none
+}
+
+test "a dash is a minus sign only if some names lack it" {
+  expect inferred("V-20_d-25 V-30_d-25") == `V-{V}_d-{d}`
+  expect inferred("V-20_d25 V-30_d25 V10_d25") == `V{V}_d{d}`
+}
+
+test "a p is a decimal point, unless the settings are run together" {
+  expect inferred("V20_pw3p5 V20_pw4p0") == `V{V}_pw{pw}`
+  expect inferred("v20p3n25 v30p4n25") == `v{v}p{p}n{n}`
+  expect inferred("v20w3p5n25 v20w4p5n25 v20w4n25") == `v{v}w{w}n{n}`
+  expect inferred("0µ0p0.") == `{µ}µ{µ_2}p{p}`
+}
+
+test "a name's possible values include both readings of a p" {
+  values = magnitudes_in("v=-20w3p5").map(value => value.text())
+  expect Set.of(values) == Set.of(["20", "3.5", "3", "5"].map(text => copy text))
+}
+
+table Piece | text: Str {
+  twenty    | "20"
+  zero      | "0"
+  point     | "."
+  p         | "p"
+  e         | "e"
+  dash      | "-"
+  plus      | "+"
+  gap       | "_"
+  micro     | "µ"
+}
+
+test "a name fits the pattern that's inferred from it" (pieces: List<Piece>) {
+  name = pieces.map(piece => piece.text).join("")
+  pattern = infer([name]) else {
+    expect not name.contains("0")
+    return
+  }
+
+  readings = pattern.read(name) else panic("{name} doesn't fit {pattern.text()}")
+  expect pattern.fill(readings.map(reading => reading.spelling)) == name
+}
