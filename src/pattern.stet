@@ -73,9 +73,15 @@ pub fn Pattern.fill(self, spellings: [Text], anything: Str = "") -> Text {
 }
 
 // Returns the value of each setting, or none if the name doesn't fit.
-pub fn Pattern.read(self, name: Str) -> List<Reading>? { read_parts(@parts, name) }
+pub fn Pattern.read(self, name: Str) -> List<Reading>? {
+  var tried = Set<(Size, Size)>()
+  read_parts(@parts, name, edit tried)
+}
 
-fn read_parts(parts: [Part], name: Str) -> List<Reading>? {
+// How many parts and bytes were left at each try. Without this, many stars take exponential time.
+type Tried = Set<(Size, Size)>
+
+fn read_parts(parts: [Part], name: Str, edit tried: Tried) -> List<Reading>? {
   var readings = List<Reading>(), rest = name
   for at, part in parts {
     match part {
@@ -86,7 +92,7 @@ fn read_parts(parts: [Part], name: Str) -> List<Reading>? {
         readings.push(Reading { value, spelling: rest[..end] })
         rest = rest[end..]
       }
-      :anything => return readings + try read_after_skipping(parts[at + 1..], rest)
+      :anything => return readings + try read_after_skipping(parts[at + 1..], rest, edit tried)
     }
   }
 
@@ -94,14 +100,16 @@ fn read_parts(parts: [Part], name: Str) -> List<Reading>? {
 }
 
 // Skips as little of the name as it can.
-fn read_after_skipping(parts: [Part], name: Str) -> List<Reading>? {
-  var skipped = 0
-  for char in name.chars {
-    if read_parts(parts, name[skipped..]) is some(readings) { return readings }
-    skipped += char.utf8_size()
+fn read_after_skipping(parts: [Part], name: Str, edit tried: Tried) -> List<Reading>? {
+  var rest = name
+  while not tried.has((parts.size, rest.size)) {
+    tried.add((parts.size, rest.size))
+    if read_parts(parts, rest, edit tried) is some(readings) { return readings }
+    (_, char_size) = try rest.bytes.decode_char(0)
+    rest = rest[char_size..]
   }
 
-  read_parts(parts, "")
+  none
 }
 
 // In v{voltage}p{pulse}, the p after the voltage starts the pulse, and isn't a decimal point.

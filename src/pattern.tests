@@ -42,3 +42,7 @@ test "a mistaken pattern is refused" {
 test "any pattern and name are read or refused" (pattern: Text, name: Text) {
   _ = values("{pattern}\{x}*", name) catch _ { none }
 }
+
+test "many stars don't take forever" {
+  expect values("{"*a".repeat(100)}\{x}", "a".repeat(200)) is none
+}
