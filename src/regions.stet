@@ -11,6 +11,13 @@ pub data Span { first: Int, last: Int }
 // One span for each axis.
 pub type Region = List<Span>
 
+// Returns how many cells the grid has, or none if that's over the limit.
+pub fn count_cells(sizes: [AxisSize], limit: Size) -> Size? {
+  var count = 1
+  for size in sizes { count = try count.checked_mul(size) }
+  if count <= limit { count } else { none }
+}
+
 // Returns the cell's position on each axis.
 pub fn positions_of(sizes: [AxisSize], cell: Int) -> List<Int> {
   size = sizes.last() else return []
@@ -52,8 +59,6 @@ pub fn cover(sizes: [AxisSize], is_hole: [Bool]) -> List<Region> {
 }
 
 fn mark<T: Plain>(edit marks: [T], cells: [Int], value: T) {
-  from value
-
   for cell in cells { marks[cell] = value }
 }
 

@@ -1,0 +1,95 @@
+// The intended grid of settings: every combination of the values that the names give.
+import ./naming
+import ./number { Number }
+import ./pattern { Pattern, Reading }
+import ./regions { AxisSize }
+
+// A setting and its values, in rising order, each with its commonest spelling.
+pub data Axis { name: Text, values: List<Reading> }
+
+pub type Grid {
+  pub readonly pattern: Pattern,
+  pub readonly axes: List<Axis>,
+  pub readonly sizes: List<AxisSize>,
+  pub readonly cell_count: Size,
+}
+
+// A value that was meant to be tried, though no folder may have it.
+pub data Extra { setting: Text, reading: Reading }
+
+pub type Problem = nothing_fits | unknown_setting(Text) | too_large(axes: List<Axis>)
+
+pub fn Grid.of(pattern: Pattern, names: [Text], extras: [Extra], max_cells: Size) -> Grid {
+  setting_names = pattern.setting_names()
+  runs = names.filter_map(name => pattern.read(name))
+  if runs.is_empty() { fail Problem.nothing_fits }
+  for extra in extras {
+    if not setting_names.has(extra.setting) { fail Problem.unknown_setting(extra.setting) }
+  }
+
+  var axes = List<Axis>()
+  for at, name in setting_names {
+    added = extras.filter(extra => extra.setting == name).map(extra => extra.reading)
+    axes.push(Axis { name, values: distinct_values(runs.map(run => run[at]) + added) })
+  }
+
+  sizes = axes.map(axis => AxisSize(axis.values.size))
+  cell_count = regions.count_cells(sizes, max_cells) else fail Problem.too_large(axes)
+  Grid { pattern, axes, sizes, cell_count }
+}
+
+fn distinct_values(readings: [Reading]) -> List<Reading> {
+  var counts = Map<Reading, Int>()
+  for reading in readings { counts.increment(reading) }
+
+  var values = counts.entry_list().sorted_by(entry => -entry.value).map(entry => entry.key)
+  values.sort_with((a, b) => a.value.is_below(b.value))
+  values.dedup_by(reading => reading.value)
+  values
+}
+
+fn Axis.position_of(self, value: Number) -> Size? {
+  position = @values.partition_point(each => each.value.is_below(value))
+  if @values.get(position)?.value == value { position } else { none }
+}
+
+// Returns the cell that a folder is a run of, or none if its name doesn't fit the grid.
+pub fn Grid.cell_of(self, name: Str) -> Int? {
+  var positions = List<Int>()
+  for at, reading in try @pattern.read(name) {
+    positions.push(try @axes[at].position_of(reading.value))
+  }
+
+  regions.cell_at(@sizes, positions)
+}
+
+// Returns the cells that a name which doesn't fit, such as V20_d25_retry, might be a run of. Those
+// are the ones that have all their varying values somewhere in the name.
+pub fn Grid.cells_suggested_by(self, name: Str) -> List<Int> {
+  magnitudes = naming.magnitudes_in(name)
+  if magnitudes.is_empty() { return [] }
+  var cells: List<Int> = [0]
+  for axis in @axes {
+    var positions = List<Int>()
+    for position, each in axis.values {
+      if axis.values.size == 1 or magnitudes.has(each.value.magnitude()) {
+        positions.push(position)
+      }
+    }
+
+    cells = cells.flat_map(row => positions.map(position => row * axis.values.size + position))
+  }
+
+  cells
+}
+
+// Returns each setting's value in a cell.
+pub fn Grid.values_of(self, cell: Int) -> List<Reading> {
+  positions = regions.positions_of(@sizes, cell)
+  List.filled_by(@axes.size, at => @axes[at].values[positions[at]])
+}
+
+// Returns a name for a cell's folder, spelled as the others are.
+pub fn Grid.folder_name(self, cell: Int) -> Text {
+  @pattern.fill(@values_of(cell).map(reading => reading.spelling))
+}

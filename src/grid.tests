@@ -1,0 +1,44 @@
+fn grid_of(names: Str, extras: [Extra] = [], max_cells: Size = 100) -> Grid {
+  Grid.of(Pattern.parse(`V{V}_d{d}`), names.words().map(name => copy name), extras, max_cells)
+}
+
+fn spellings(axis: Axis) -> Text { axis.values.map(reading => reading.spelling).join(" ") }
+
+fn extra(setting: Str, spelling: Str) -> Extra {
+  value = Number.read(spelling) else panic("that's a number")
+  Extra { setting, reading: Reading { value, spelling } }
+}
+
+test "each value appears once, in order, with its commonest spelling" {
+  grid = grid_of("V100_d1 V20_d1 V20.0_d2 V20.0_d3 V2e1_d1 V-5_d1 V9_d1 plots")
+  expect grid.axes.map(axis => spellings(axis)) == ["-5 9 20.0 100", "1 2 3"]
+  expect grid.cell_count == 12
+}
+
+test "every spelling leads to the same cell, and each cell's name leads back to it" {
+  grid = grid_of("V20.0_d1 V30_d2 V40_d2")
+  expect grid.cell_of(each("V20_d2", "V020_d2.0", "V2e1_d+2")) == 1
+  expect grid.folder_name(1) == "V20.0_d2"
+  expect grid.cell_of(each("V25_d1", "V50_d1", "plots")) is none
+  for cell in 0..6 { expect grid.cell_of(grid.folder_name(cell)) == cell }
+}
+
+test "a value can be added that no folder has" {
+  grid = grid_of("V20_d1 V40_d1", [extra("V", "30"), extra("V", "40.0")])
+  expect spellings(grid.axes[0]) == "20 30 40"
+  expect grid_of("V20_d1", [extra("pw", "3")]) fails :unknown_setting("pw")
+}
+
+test "a name that doesn't fit suggests the cells whose values it has" {
+  grid = grid_of("V20_d1 V30_d2")
+  name = each("V30_d1_retry", "d1.0-v30", ".V30_d1.tmp")
+  expect grid.cells_suggested_by(name).map(cell => grid.folder_name(cell)) == ["V30_d1"]
+  expect grid.cells_suggested_by(each("V30", "plots", "archive_2025")).is_empty()
+}
+
+test "a grid with no runs, or too many, is refused" {
+  expect grid_of("plots") fails :nothing_fits
+  expect grid_of("V1_d1 V2_d2", max_cells: 4).cell_count == 4
+  expect grid_of("V1_d1 V2_d2", max_cells: 3) fails :too_large(_)
+  expect regions.count_cells(List.filled(70, AxisSize(2)), 1 << 56) is none
+}
