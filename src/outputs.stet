@@ -1,0 +1,112 @@
+// Decides from its files whether a run that has stopped did its job.
+import glob
+import ./naming
+
+pub const default_logs: List<Text> = ["*.log", "*.out", "*.err", "log", "log.*"]
+
+// "error" isn't here, since healthy solvers report their numerical error at every step.
+pub const default_failure_words: List<Text> = [
+  "fatal",
+  "diverged",
+  "nan",
+  "segmentation fault",
+  "core dumped",
+  "killed",
+  "out of memory",
+  "traceback",
+  "due to time limit",
+]
+
+// What the user asks of a run. If `expected` is empty, the runs themselves say what's usual.
+pub data Criteria {
+  expected: List<Text> = [],
+  logs: List<Text> = default_logs,
+  failure_words: List<Text> = default_failure_words,
+  success_word: Text? = none,
+}
+
+// What one run's files show. `outputs` has the expected patterns that they match, or if there are
+// none, their kinds.
+pub data Evidence {
+  has_content: Bool = false,
+  outputs: Set<Text> = Set(),
+  crash: Text? = none,
+  has_success_word: Bool = false,
+}
+
+pub fn Criteria.is_log(self, file: Str) -> Bool { @logs.any(pattern => matches(pattern, file)) }
+
+pub fn Criteria.words(self) -> List<Text> {
+  var words = copy @failure_words
+  if @success_word is some(word) { words.push(word) }
+  words
+}
+
+fn matches(pattern: Str, file: Str) -> Bool {
+  glob.matches_wildcard(pattern, file) or glob.matches_wildcard(pattern, last_name(file))
+}
+
+fn last_name(file: Str) -> Str { file.cut_last('/').1 else file }
+
+// Files whose names differ only in their numbers are of one kind, such as frame_*.vtk.
+fn kind_of(file: Str) -> Text { naming.texts_around_numbers(file).join("*") }
+
+// Records a file that isn't empty, by its path in the run's folder.
+pub fn Evidence.add_file(edit self, criteria: Criteria, file: Str) {
+  if last_name(kind_of(file)) is "core" | "core*" { @note_crash("it left the core dump {file}") }
+  for pattern in criteria.expected {
+    if matches(pattern, file) { @outputs.add(pattern) }
+  }
+
+  // Hidden files come from editors and file servers. Only troubled runs write to standard error.
+  if file.starts_with(".") or file.contains("/.") { return }
+  @has_content = true
+  if criteria.expected.is_empty() and not file.ends_with(".err") { @outputs.add(kind_of(file)) }
+}
+
+// Records which of the criteria's words a log has.
+pub fn Evidence.add_log(edit self, criteria: Criteria, file: Str, found: Set<Text>) {
+  if criteria.failure_words.first_where(word => found.has(word)) is some(word) {
+    @note_crash("{file} says '{word}'")
+  }
+
+  if criteria.success_word is some(word) and found.has(word) { @has_success_word = true }
+}
+
+fn Evidence.note_crash(edit self, reason: Str) {
+  if @crash is none { @crash = reason }
+}
+
+// The outputs that each run needs, and the inferred ones that too few runs have, commonest first.
+pub data Expectation { required: List<Text>, rare: List<Text> = [] }
+
+// Unless the user said, each run needs what at least half of the runs that look healthy have.
+pub fn Criteria.expectation(self, runs: [Evidence]) -> Expectation {
+  if not @expected.is_empty() { return Expectation { required: @expected } }
+  var counts = Map<Text, Int>(), healthy = 0
+  for run in runs {
+    if @failure(run, []) is not none { continue }
+    healthy += 1
+    for kind in run.outputs { counts.increment(kind) }
+  }
+
+  var expectation = Expectation { required: [] }
+  for entry in counts.entry_list().sorted_by(entry => (-entry.value, entry.key[..])) {
+    edit list = if 2 * entry.value >= healthy { expectation.required } else { expectation.rare }
+    list.push(entry.key)
+  }
+
+  expectation
+}
+
+// Returns why the run failed, or none if it didn't.
+pub fn Criteria.failure(self, run: Evidence, required: [Text]) -> Text? {
+  if run.crash is some(reason) { return reason }
+  if not run.has_content and run.outputs.is_empty() { return "it has no output" }
+  if required.first_where(output => not run.outputs.has(output)) is some(output) {
+    return "{output} is missing or empty"
+  }
+
+  if @success_word is some(word) and not run.has_success_word { return "no log says '{word}'" }
+  none
+}

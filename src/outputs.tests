@@ -1,0 +1,60 @@
+fn evidence(files: Str, criteria: Criteria = Criteria {}, log_says: Str? = none) -> Evidence {
+  var run = Evidence {}
+  for file in files.words() { run.add_file(criteria, file) }
+  if log_says is some(word) { run.add_log(criteria, "solver.log", Set.of([copy word])) }
+  run
+}
+
+test "runs need what at least half of them have, whatever numbers are in the names" {
+  runs = [
+    evidence("in.cfg V20.5.csv frames/f_01.vtk job.err .DS_Store"),
+    evidence("in.cfg V30.csv frames/f_02.vtk job.err .DS_Store"),
+    evidence("in.cfg V40.csv notes.txt"),
+    evidence("in.cfg"),
+  ]
+
+  expectation = Criteria {}.expectation(runs)
+  expect expectation
+    == Expectation { required: ["in.cfg", "V*.csv", "frames/f_*.vtk"], rare: ["notes.txt"] }
+  expect Criteria {}.failure(runs[0], expectation.required) is none
+  expect Criteria {}.failure(runs[3], expectation.required) == "V*.csv is missing or empty"
+}
+
+test "runs that plainly failed don't set the standard, even if they're most" {
+  runs = [
+    evidence("drop.csv"),
+    evidence(""),
+    evidence("core"),
+    evidence("core.4711"),
+    evidence("dump.txt", log_says: "diverged"),
+  ]
+
+  expect Criteria {}.expectation(runs).required == ["drop.csv"]
+  expect runs.map(run => Criteria {}.failure(run, ["drop.csv"]) else "done") == [
+    "done",
+    "it has no output",
+    "it left the core dump core",
+    "it left the core dump core.4711",
+    "solver.log says 'diverged'",
+  ]
+}
+
+test "the user's list replaces the inferred one" {
+  criteria = Criteria { expected: ["f_99.*"] }
+  runs = [evidence("frames/f_99.vtk core.csv", criteria), evidence("frames/f_98.vtk", criteria)]
+  required = criteria.expectation(runs).required
+  expect criteria.failure(runs[0], required) is none
+  expect criteria.failure(runs[1], required) == "f_99.* is missing or empty"
+}
+
+test "a success word is needed if there is one, and doesn't excuse a crash" {
+  criteria = Criteria { success_word: "End" }
+  expect criteria.failure(evidence("a", criteria, "End"), []) is none
+  expect criteria.failure(evidence("a", criteria), []) == "no log says 'End'"
+  expect criteria.failure(evidence("core", criteria, "End"), []) is not none
+}
+
+test "which files are logs" {
+  expect Criteria {}.is_log(each("solver.log", "slurm-12.out", "logs/log.interFoam", "log"))
+  expect not Criteria {}.is_log(each("drop.csv", "logo.png", "analog"))
+}
