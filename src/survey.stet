@@ -1,0 +1,84 @@
+// Puts what was seen of each folder together into the state of each run in the grid.
+import ./activity { Activity }
+import ./outputs { Criteria, Evidence, Expectation }
+import ./regions { AxisSize, Region }
+
+// If several folders have the same settings, the state with the highest rank is the run's.
+pub table State | rank: Int | is_hole: Bool {
+  missing       | 0         | true
+  failed        | 1         | true
+  unreadable    | 2         | false
+  done          | 3         | false
+  running       | 4         | false
+}
+
+// A stray is a folder whose name doesn't fit. It can't be judged, but it has the cells that it may
+// be a run of, so that they aren't rerun while it's growing. Any other folder has just its own.
+pub data Folder {
+  name: Text,
+  is_stray: Bool,
+  cells: List<Int>,
+  activity: Activity,
+  evidence: Evidence,
+}
+
+pub data Survey {
+  folders: List<Folder>,
+  expectation: Expectation,
+  states: List<State>,  // one for each cell
+  rerun: List<Int>,
+  regions: List<Region>,
+}
+
+pub fn Survey.of(
+  sizes: [AxisSize],
+  cell_count: Size,
+  take folders: List<Folder>,
+  criteria: Criteria,
+) -> Survey {
+  stopped = folders.filter(folder => not folder.is_stray and folder.activity is :quiet)
+  expectation = criteria.expectation(stopped.map(folder => folder.evidence))
+
+  var states = List.filled(cell_count, State.missing)
+  for folder in folders {
+    raise(edit states, folder.cells, folder.state(criteria, expectation))
+  }
+
+  is_hole = states.map(state => state.is_hole)
+  Survey {
+    folders,
+    expectation,
+    states,
+    rerun: holes_in(is_hole),
+    regions: regions.cover(sizes, is_hole),
+  }
+}
+
+// Returns what this folder alone says about its cells.
+pub fn Folder.state(self, criteria: Criteria, expectation: Expectation) -> State {
+  match @activity {
+    :changed | :open(_) | :recent(_) => :running
+    :unknown(_) => :unreadable
+    :quiet if @is_stray => :missing
+    :quiet => if criteria.failure(@evidence, expectation.required) is none {
+      :done
+    } else {
+      :failed
+    }
+  }
+}
+
+fn raise(edit states: [State], cells: [Int], state: State) {
+  for cell in cells {
+    if state.rank > states[cell].rank { states[cell] = state }
+  }
+}
+
+fn holes_in(is_hole: [Bool]) -> List<Int> {
+  var cells = List<Int>()
+  for cell in 0..is_hole.size {
+    if is_hole[cell] { cells.push(cell) }
+  }
+
+  cells
+}
