@@ -1,5 +1,6 @@
 // Puts what was seen of each folder together into the state of each run in the grid.
 import ./activity { Activity }
+import ./grid { Grid }
 import ./outputs { Criteria, Evidence, Expectation }
 import ./regions { AxisSize, Region }
 
@@ -20,6 +21,13 @@ pub data Folder {
   cells: List<Int>,
   activity: Activity,
   evidence: Evidence,
+}
+
+// Until it's been looked at, a folder counts as changing, which keeps it off the rerun list.
+pub fn Folder.unseen(name: Str, grid: Grid) -> Folder {
+  cell = grid.cell_of(name)
+  cells: List<Int> = if cell is some(own) { [own] } else { grid.cells_suggested_by(name) }
+  Folder { name, is_stray: cell is none, cells, activity: :changed, evidence: Evidence {} }
 }
 
 pub data Survey {

@@ -1,0 +1,176 @@
+// Looks at the result folders. This is the only module that touches files.
+import io
+import sha256
+import system
+import tasks
+import ./activity { Look, Snapshot }
+import ./grid { Grid }
+import ./logs
+import ./outputs { Criteria, Evidence }
+import ./survey { Folder }
+
+// `watch` is the least time between the two looks at a folder.
+pub data Timing { watch: Duration, settle: Duration }
+
+// A file or folder of a run. `name` is its path in the run, and `place` is where it really is.
+data Entry { name: Text, place: Text, stat: io.Stat }
+
+// Runs and their outputs are often links to a scratch disk, and growth there mustn't be missed.
+fn path_to(place: Str) -> Path { system.any_path(place) }
+
+// Returns the names of the sweep's folders, and of any links that may lead to one.
+pub fn folder_names(sweep: Path) -> List<Text> {
+  top = io.real_path(sweep)
+  var names = List<Text>()
+  for entry in io.list(sweep) {
+    if entry.stat.kind is :folder or (entry.stat.kind is :link and may_be_folder(top, entry.name)) {
+      names.push(entry.name)
+    }
+  }
+
+  names
+}
+
+// A link that can't be followed counts, so that its run is reported as unreadable and not missing.
+fn may_be_folder(top: Str, name: Str) -> Bool {
+  target = io.stat(path_to("{top}/{name}")) catch _ { return true }
+  target is none or target?.kind == :folder
+}
+
+// Looks at each folder twice, and reads its outputs in between, so that a change to anything that
+// was judged is noticed.
+pub fn observe(
+  sweep: Path,
+  names: [Text],
+  grid: Grid,
+  criteria: Criteria,
+  timing: Timing,
+) -> List<Folder> {
+  top = io.real_path(sweep)
+  var folders = names.map(name => Folder.unseen(name, grid)), first_looks = Map<Text, Look>()
+  for edit folder in folders {
+    if folder.cells.is_empty() { continue }
+    look = first_look(top, edit folder, criteria)
+    first_looks[folder.name] = look
+  }
+
+  if tasks.sleep(timing.watch) is not :woke { fail io.error(sweep, :canceled) }
+  for edit folder in folders {
+    first = first_looks.get(folder.name) else continue
+    folder.activity = activity.between(first, second_look(top, folder.name), timing.settle)
+  }
+
+  // A run that began during the survey would otherwise count as missing.
+  known = Set.of(names)
+  for name in folder_names(sweep) {
+    if not known.has(name) { folders.push(Folder.unseen(name, grid)) }
+  }
+
+  folders
+}
+
+fn first_look(top: Str, edit folder: Folder, criteria: Criteria) -> Look {
+  taken = Clock.now()
+  entries = entries_of(top, folder.name) catch e { return failed_look(e) }
+  if not folder.is_stray {
+    folder.evidence = evidence_in(entries, criteria) catch e { return failed_look(e) }
+  }
+
+  :seen(snapshot(entries, taken, open_file: none))
+}
+
+// The writers are checked before the sizes, or one that wrote and closed in between would be
+// missed.
+fn second_look(top: Str, name: Str) -> Look {
+  taken = Clock.now()
+  open_file = file_with_writer(entries_of(top, name)) catch e { return failed_look(e) }
+  entries = entries_of(top, name) catch e { return failed_look(e) }
+  :seen(snapshot(entries, taken, open_file))
+}
+
+fn failed_look(error: io.Error) -> Look {
+  if error.reason is :missing | :busy | :changed { :in_flux } else { :unreadable(error.unquoted()) }
+}
+
+// Lists a run's folder and every file and folder in it, following links.
+fn entries_of(top: Str, run: Str) -> List<Entry> {
+  path = path_to("{top}/{run}")
+  stat = io.stat(path) else {
+    is_broken_link = io.exists(path)
+    fail io.error(path, if is_broken_link { :not_folder } else { :missing })
+  }
+
+  var entries: List<Entry> = [Entry { name: "", place: io.real_path(path), stat }]
+  var entered = Set<(Int, Int)>(), next = 0
+  while next < entries.size {
+    folder = entries[next]
+    next += 1
+    identity = (folder.stat.device, folder.stat.inode)
+    if folder.stat.kind is not :folder or entered.has(identity) { continue }
+    entered.add(identity)
+    entries.append(children_of(top, folder))
+  }
+
+  entries
+}
+
+fn children_of(top: Str, folder: Entry) -> List<Entry> {
+  var children = List<Entry>()
+  for child in io.list(path_to(folder.place)) {
+    name = if folder.name.is_empty() { child.name } else { "{folder.name}/{child.name}" }
+    var entry = Entry { name, place: "{folder.place}/{child.name}", stat: child.stat }
+    if entry.stat.kind is :link {
+      entry.stat = io.stat(path_to(entry.place)) else continue
+      if entry.stat.kind is not :file | :folder { continue }
+      entry.place = io.real_path(path_to(entry.place))
+
+      // A link that leads upward would make every other run part of this one.
+      if is_within(top, entry.place) or is_within(folder.place, entry.place) { continue }
+    }
+
+    if entry.stat.kind is :file | :folder { children.push(entry) }
+  }
+
+  children
+}
+
+// Both paths have to be real ones.
+fn is_within(place: Str, folder: Str) -> Bool {
+  folder == "/" or "{place}/".starts_with("{folder}/")
+}
+
+fn snapshot(entries: [Entry], taken: Moment, take open_file: Text?) -> Snapshot {
+  var hash = sha256.Sha256.new(), last_write = entries[0].stat.modified
+  for entry in entries {
+    hash.add("{entry.name}\0{entry.stat.size} {entry.stat.modified} {entry.stat.inode}\0")
+    if entry.stat.modified > last_write { last_write = entry.stat.modified }
+  }
+
+  Snapshot { taken, fingerprint: hash.digest(), last_write: last_write.moment(), open_file }
+}
+
+// Linux can only tell for this user's files on a local disk. The settling time covers the others.
+fn file_with_writer(entries: [Entry]) -> Text? {
+  for entry in entries {
+    if entry.stat.kind is :file and io.is_open_for_writing(path_to(entry.place)) == true {
+      return entry.name
+    }
+  }
+
+  none
+}
+
+fn evidence_in(entries: [Entry], criteria: Criteria) -> Evidence {
+  var evidence = Evidence {}
+  for entry in entries {
+    if entry.stat.kind is not :file or entry.stat.size == 0 { continue }
+    evidence.add_file(criteria, entry.name)
+    if criteria.is_log(entry.name) {
+      var search = logs.Search.new(criteria.words())
+      io.open(path_to(entry.place)).read_with(chunk => search.add(chunk))
+      evidence.add_log(criteria, entry.name, search.finish())
+    }
+  }
+
+  evidence
+}

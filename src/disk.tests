@@ -1,0 +1,89 @@
+import file_details
+import system { FakeDisk }
+import ./activity { Activity }
+import ./pattern { Pattern }
+
+fn disk_with_runs() -> FakeDisk {
+  var disk = FakeDisk.new()
+  disk.files["sweep/V1/out/drop.csv"] = copy "1,2\n".bytes
+  disk.files["sweep/V1/empty.csv"] = []
+  disk.files["sweep/V2/solver.log"] = copy "it Diverged\n".bytes
+  disk.files["sweep/V3.txt"] = copy "not a folder\n".bytes
+  disk.files["scratch/run/drop.csv"] = copy "1,2\n".bytes
+  disk
+}
+
+with Fs, Disk, FileInfo, FileControl = disk_with_runs()
+
+// Surveys the sweep an hour from now, and runs `meanwhile` between the two looks.
+fn observe_while(meanwhile: concurrent fn() fails io.Error) -> List<Folder> {
+  _ = tasks.sleep(1h)
+  names = folder_names("sweep")
+  grid = Grid.of(Pattern.parse(`V{V}`), names + ["V9"], [], 100)
+  (folders, _) = tasks.all(
+    () => observe("sweep", names, grid, Criteria {}, Timing { watch: 2s, settle: 5m }),
+    () => {
+      _ = tasks.sleep(1s)
+      meanwhile()
+    },
+  )
+
+  folders
+}
+
+fn activities(folders: [Folder]) -> List<Activity> { folders.map(folder => folder.activity) }
+
+test "quiet runs, and what their files show" {
+  folders = observe_while(() => {})
+  expect folders.map(folder => folder.name) == ["V1", "V2"]
+  expect activities(folders) == [:quiet, :quiet]
+  expect folders[0].evidence.outputs.keys() == ["out/drop.csv"]
+  expect folders[1].evidence.crash == "solver.log says 'diverged'"
+}
+
+test "a file that grows, appears or goes is a change, at any depth" {
+  change = each(0..4)
+  folders = observe_while(() => match change {
+    0 => io.append_lines("sweep/V1/out/drop.csv", "3,4\n")
+    1 => io.save("sweep/V1/out/.hidden", "")
+    2 => io.remove("sweep/V1/empty.csv")
+    else => io.remove_tree("sweep/V1")
+  })
+
+  expect activities(folders) == [:changed, :quiet]
+}
+
+test "a run that starts during the survey is noticed" {
+  folders = observe_while(() => io.make_folders("sweep/V9"))
+  expect activities(folders) == [:quiet, :quiet, :changed]
+  expect folders[2].cells == [2]
+}
+
+test "a file that's open for writing is noticed" {
+  file = io.open_to_write("sweep/V2/solver.log")
+  expect activities(observe_while(() => {})) == [:quiet, :open("solver.log")]
+  file.close()
+}
+
+test "growth behind a link is noticed" {
+  file_details.make_symlink("/here/scratch/run", at: "sweep/V2/results")
+  file_details.make_symlink("/here/scratch/run/drop.csv", at: "sweep/V1/linked.csv")
+  file_details.make_symlink("/here/scratch/run", at: "sweep/V4")
+  folders = observe_while(() => io.append_lines("scratch/run/drop.csv", "3,4\n"))
+  expect activities(folders) == [:changed, :changed, :changed]
+}
+
+test "links that lead upward, in circles or nowhere add nothing to a run" {
+  file_details.make_symlink("/here/sweep", at: "sweep/V1/all")
+  file_details.make_symlink("/here/nowhere", at: "sweep/V1/broken")
+  file_details.make_symlink("/here/scratch/run", at: "sweep/V1/there")
+  file_details.make_symlink("/here/sweep/V1", at: "scratch/run/back")
+  folders = observe_while(() => io.append_lines("sweep/V2/solver.log", "more\n"))
+  expect activities(folders) == [:quiet, :changed]
+}
+
+test "a run that can't be examined is unknown, and the rest are still surveyed" {
+  file_details.make_symlink("/here/unmounted", at: "sweep/V4")
+  file_details.chmod("sweep/V1/out", 0)
+  expect activities(observe_while(() => {})) is [:unknown(_), :quiet, :unknown(_)]
+}
