@@ -32,6 +32,7 @@ pub fn Folder.unseen(name: Str, grid: Grid) -> Folder {
 
 pub data Survey {
   folders: List<Folder>,
+  criteria: Criteria,
   expectation: Expectation,
   states: List<State>,  // one for each cell
   rerun: List<Int>,
@@ -55,6 +56,7 @@ pub fn Survey.of(
   is_hole = states.map(state => state.is_hole)
   Survey {
     folders,
+    criteria,
     expectation,
     states,
     rerun: holes_in(is_hole),
