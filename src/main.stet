@@ -10,6 +10,7 @@ import ./naming
 import ./number { Number }
 import ./outputs { Criteria }
 import ./pattern { Pattern, Reading }
+import ./report
 import ./rerun
 import ./survey { Survey }
 
@@ -19,6 +20,7 @@ type Word = Text where not it.is_blank(), "can't be blank"
 // Exits with 0 if all are done, 1 if some need a rerun, 3 if none do yet, and 2 on an error.
 data Options {
   folder: cli.File,
+  list: Bool,                  // print only the rerun list, as CSV
   pattern: Text?,              // the form of the names, such as 'run*_V{voltage}_d{nozzle}'
   also: List<Text>,            // values that were meant to be tried too, such as voltage=35,40
   outputs: List<Word>,         // a file that each run must have, and not empty, such as '*.csv'
@@ -110,9 +112,20 @@ fn run(options: Options) -> u8 {
   timing = disk.Timing { watch: options.watch, settle: options.settle }
   folders = disk.observe(sweep, names, grid, criteria, timing)
   survey = Survey.of(grid.sizes, grid.cell_count, folders, criteria)
-  io.with_stdout(add => add(system.raw_name_bytes(rerun.as_csv(grid, survey))))
+  if options.list { print_list(grid, survey) } else { print(report.text(grid, survey)) }
   exit_code(survey)
 }
+
+// What the list leaves out goes to standard error, where it doesn't disturb a script.
+fn print_list(grid: Grid, survey: Survey) {
+  print(rerun.as_csv(grid, survey))
+  for line in report.left_alone_lines(survey) { warn(line) }
+  for name in report.stray_lines(survey) { warn("{name}: doesn't fit {grid.pattern.text()}") }
+}
+
+fn print(text: Str) { io.with_stdout(add => add(system.raw_name_bytes(text))) }
+
+fn warn(message: Str) { _ = io.report(0, "holes: {system.unquoted_line(message)}") }
 
 fn main() -> u8 {
   options = cli.read<Options>("holes") catch e { return cli.report(e) }

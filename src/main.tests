@@ -15,7 +15,7 @@ fn finish(name: Str, log: Str = "step 1\nEnd\n") {
   write_file("sweep/{name}/solver.log", log)
 }
 
-fn list(options: Str = "") -> CommandResult { run_command("sweep {options}".trim()) }
+fn list(options: Str = "") -> CommandResult { run_command("sweep --list {options}".trim()) }
 
 const header = "V,d,state,folder,reason\n"
 
@@ -40,17 +40,66 @@ test "missing and failed runs are listed" with scenarios {
   })
 }
 
+test "the report describes the holes as regions" with scenarios {
+  with_sweep("", () => {
+    for voltage in ["20", "30.0", "40"] {
+      for nozzle in ["15", "25"] {
+        if voltage != "20" and nozzle == "15" { continue }
+        for pulse in ["2.5", "3"] { finish("V{voltage}_pw{pulse}_nozzle{nozzle}") }
+      }
+    }
+
+    finish("V40_pw2p5_nozzle15", log: "Solution diverged\n")
+    finish("V20_pw3_nozzle25", log: "Killed\n")
+    write_file("sweep/plots\u{1b}/a.png", "")
+    wait(1h)
+    finish("V40_pw3_nozzle25", log: "nan\n")
+    expected = """
+      Grid of 12 runs:
+        named V\{V}_pw\{pw}_nozzle\{nozzle}
+        V = 20, 30, 40
+        pw = 2.5, 3
+        nozzle = 15, 25
+
+      Outcome:
+        6 done, 3 missing, 2 failed, 1 running
+        each run is expected to have drop.csv, solver.log
+
+      Holes:
+        high V (30 and up) with the lowest nozzle (15), at every pw: 3 missing, 1 failed
+        the lowest V (20) with the highest pw (3) and the highest nozzle (25): 1 failed
+
+      To rerun:
+        V20_pw3_nozzle25: solver.log says 'killed'
+        V30.0_pw2.5_nozzle15: missing
+        V30.0_pw3_nozzle15: missing
+        V40_pw2p5_nozzle15: solver.log says 'diverged'
+        V40_pw3_nozzle15: missing
+
+      Left alone:
+        V40_pw3_nozzle25: may be running, last written 2s ago (see --settle)
+
+      Folders that don't fit the pattern:
+        plots\u{fffd}
+
+      """
+    expect run_command("sweep") == CommandResult { exit_code: 1, stdout: expected }
+  })
+}
+
 test "a run isn't rerun while it grows, or until it has settled" with scenarios {
   name = each("V30_d1", "V30_d1_retry")
   with_sweep("V20_d1 V20_d2 V30_d2", () => {
     finish("V30.0_d1", log: "diverged\n")
     write_file("sweep/{name}/solver.log", "nan\n")
     wait(1h)
-    process = start_command("sweep --settle 0s")
+    process = start_command("sweep --list --settle 0s")
     wait(1s)
     write_file("sweep/{name}/solver.log", "nan\nnan\n")
     expect process.wait_for_exit(1m) == 3 and process.stdout() == header
-    expect list() == CommandResult { exit_code: 3, stdout: header }
+    var stderr = "holes: {name}: may be running, last written 3s ago (see --settle)\n"
+    if name != "V30_d1" { stderr.add("holes: {name}: doesn't fit V\{V}_d\{d}\n") }
+    expect list() == CommandResult { exit_code: 3, stdout: header, stderr }
     wait(5m)
     expect list().exit_code == 1
   })

@@ -6,11 +6,11 @@ import ./regions { AxisSize, Region }
 
 // If several folders have the same settings, the state with the highest rank is the run's.
 pub table State | rank: Int | is_hole: Bool {
+  done          | 3         | false
   missing       | 0         | true
   failed        | 1         | true
-  unreadable    | 2         | false
-  done          | 3         | false
   running       | 4         | false
+  unreadable    | 2         | false
 }
 
 // A stray is a folder whose name doesn't fit. It can't be judged, but it has the cells that it may

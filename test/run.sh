@@ -13,7 +13,7 @@ expect_rerun() {
   expected="$1: $2"
   shift 2
   code=0
-  "$PROGRAM" sweep "$@" > out || code=$?
+  "$PROGRAM" sweep --list "$@" > out || code=$?
   actual="$code: $(tail -n +2 out | cut -d, -f4 | xargs)"
   [ "$actual" = "$expected" ] || { echo "expected '$expected', but got '$actual'"; exit 1; }
 }

@@ -1,0 +1,99 @@
+// The survey, written for people.
+import printf
+import ./activity { Activity }
+import ./grid { Grid }
+import ./regions
+import ./rerun
+import ./survey { State, Survey }
+import ./wording
+
+pub fn text(grid: Grid, survey: Survey) -> Text {
+  var report = ""
+  add_section(edit report, "Grid of {grid.cell_count.with_noun("run", "runs")}", grid_lines(grid))
+  add_section(edit report, "Outcome", outcome_lines(survey))
+  add_section(edit report, "Holes", region_lines(grid, survey))
+  add_section(edit report, "To rerun", rerun_lines(grid, survey))
+  add_section(edit report, "Left alone", left_alone_lines(survey))
+  add_section(edit report, "Folders that don't fit the pattern", stray_lines(survey))
+  report
+}
+
+fn add_section(edit report: Text, title: Str, lines: [Text]) {
+  if lines.is_empty() { return }
+  if not report.is_empty() { report.add("\n") }
+  report.add("{title}:\n")
+  for line in lines { report.add("  {printf.replace_control_chars(line)}\n") }
+}
+
+fn grid_lines(grid: Grid) -> List<Text> {
+  var lines: List<Text> = ["named {grid.pattern.text()}"]
+  for axis in grid.axes {
+    lines.push("{axis.name} = {axis.values.map(reading => reading.value.text()).join(", ")}")
+  }
+
+  lines
+}
+
+fn outcome_lines(survey: Survey) -> List<Text> {
+  var lines: List<Text> = [tally(survey.states)]
+  required = survey.expectation.required
+  if not required.is_empty() {
+    lines.push("each run is expected to have {required.join(", ")}")
+  }
+
+  lines
+}
+
+fn tally(states: [State]) -> Text {
+  var counts = List<Text>()
+  for state in State.all {
+    count = states.count(each => each == state)
+    if count > 0 { counts.push("{count} {state.name}") }
+  }
+
+  counts.join(", ")
+}
+
+// The largest regions come first.
+fn region_lines(grid: Grid, survey: Survey) -> List<Text> {
+  var lines = List<(Int, Text)>()
+  for region in survey.regions {
+    states = regions.cells_of(grid.sizes, region).map(cell => survey.states[cell])
+    lines.push((states.size, "{wording.describe(grid.axes, region)}: {tally(states)}"))
+  }
+
+  lines.sorted_by(line => -line.0).map(line => line.1)
+}
+
+fn rerun_lines(grid: Grid, survey: Survey) -> List<Text> {
+  rerun.rows(grid, survey).map(row => {
+    if row.state is :missing { "{row.folder}: missing" } else { "{row.folder}: {row.reason}" }
+  })
+}
+
+// Lists the folders that may be growing, and so keep their settings off the rerun list.
+pub fn left_alone_lines(survey: Survey) -> List<Text> {
+  var lines = List<Text>()
+  for folder in survey.folders {
+    if not folder.cells.is_empty() and why_left_alone(folder.activity) is some(reason) {
+      lines.push("{folder.name}: {reason}")
+    }
+  }
+
+  lines
+}
+
+fn why_left_alone(activity: Activity) -> Text? {
+  match activity {
+    :quiet => none
+    :changed => "running, its files changed during the survey"
+    :open(file) => "running, {file} is open for writing"
+    :recent(age) if age < 0s => "may be running, a file is dated in the future (see --settle)"
+    :recent(age) => "may be running, last written {age.seconds()}s ago (see --settle)"
+    :unknown(reason) => "can't be examined, {reason}"
+  }
+}
+
+pub fn stray_lines(survey: Survey) -> List<Text> {
+  survey.folders.filter(folder => folder.is_stray).map(folder => folder.name)
+}
