@@ -5,6 +5,7 @@ import cli
 import io
 import system
 import ./disk
+import ./doubts
 import ./grid { Extra, Grid }
 import ./naming
 import ./number { Number }
@@ -121,6 +122,7 @@ fn print_list(grid: Grid, survey: Survey) {
   print(rerun.as_csv(grid, survey))
   for line in report.left_alone_lines(survey) { warn(line) }
   for name in report.stray_lines(survey) { warn("{name}: doesn't fit {grid.pattern.text()}") }
+  for doubt in doubts.about(grid, survey) { warn(doubt) }
 }
 
 fn print(text: Str) { io.with_stdout(add => add(system.raw_name_bytes(text))) }

@@ -123,6 +123,22 @@ test "options say what the grid is" with scenarios {
   })
 }
 
+test "doubtful inferences are pointed out" with scenarios {
+  with_sweep("run1_V10 run3_V20 run8_V40 run9_V50", () => {
+    write_file("sweep/run1_V10/final.vtk", "0")
+    wait(1h)
+    doubts = [
+      "V goes in even steps but for a gap. To fill it: --also V=30",
+      "Most runs are missing. If a number is a date or a serial number, put * for it in "
+        + `--pattern 'run{run}_V{V}'`,
+      "Under half of the runs have final.vtk. To say what they all need, use --expect",
+    ]
+
+    expect run_command("sweep").stdout.ends_with("Worth checking:\n  {doubts.join("\n  ")}\n")
+    expect list().stderr == "holes: {doubts.join("\nholes: ")}\n"
+  })
+}
+
 table Mistake | arguments: Str         | message: Str {
   no_folder   | "nowhere"              | "nowhere: no such file or folder"
   no_runs     | "sweep/V20_d1"         | "no folder in sweep/V20_d1 has a number in its name"

@@ -87,3 +87,16 @@ pub fn Number.text(self) -> Text {
 }
 
 pub fn Number.magnitude(self) -> Number { Number { ..self, is_negative: false } }
+
+// Returns how many decimal places the number needs. That's negative for 200, which needs no tens.
+pub fn Number.places(self) -> Int { @digits.size - @scale }
+
+// Returns the number as a count of units in this decimal place, or none if it has over 18 digits.
+pub fn Number.in_units(self, places: Int) -> Int? {
+  require places >= @places()
+
+  if @digits.is_empty() { return 0 }
+  if @scale + places > 18 { return none }
+  count = try @digits.pad_end(@scale + places, '0').to_int()
+  if @is_negative { -count } else { count }
+}

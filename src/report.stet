@@ -1,6 +1,7 @@
 // The survey, written for people.
 import printf
 import ./activity { Activity }
+import ./doubts
 import ./grid { Grid }
 import ./regions
 import ./rerun
@@ -15,6 +16,7 @@ pub fn text(grid: Grid, survey: Survey) -> Text {
   add_section(edit report, "To rerun", rerun_lines(grid, survey))
   add_section(edit report, "Left alone", left_alone_lines(survey))
   add_section(edit report, "Folders that don't fit the pattern", stray_lines(survey))
+  add_section(edit report, "Worth checking", doubts.about(grid, survey))
   report
 }
 
