@@ -1,13 +1,12 @@
 // Points out where an inference may be wrong, and the option that would correct it.
-import ./grid { Grid }
 import ./number { Number }
 import ./survey { Survey }
 
 const rare_outputs_shown = 5
 
-pub fn about(grid: Grid, survey: Survey) -> List<Text> {
+pub fn about(survey: Survey) -> List<Text> {
   var doubts = List<Text>()
-  for axis in grid.axes {
+  for axis in survey.grid.axes {
     skipped = skipped_values(axis.values.map(reading => reading.value)) else continue
     values = skipped.map(value => value.text()).join(",")
     doubts.push(
@@ -15,8 +14,8 @@ pub fn about(grid: Grid, survey: Survey) -> List<Text> {
     )
   }
 
-  if 2 * survey.states.count(state => state is :missing) > grid.cell_count {
-    advice = "put * for it in --pattern '{grid.pattern.text()}'"
+  if 2 * survey.states.count(state => state is :missing) > survey.grid.cell_count {
+    advice = "put * for it in --pattern '{survey.grid.pattern.text()}'"
     doubts.push("Most runs are missing. If a number is a date or a serial number, {advice}")
   }
 

@@ -13,6 +13,7 @@ pub type Grid {
   pub readonly sizes: List<AxisSize>,
   pub readonly cell_count: Size,
 }
+  claim @cell_count == regions.volume(@sizes)
 
 // A value that was meant to be tried, though no folder may have it.
 pub data Extra { setting: Text, reading: Reading }

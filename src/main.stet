@@ -112,17 +112,20 @@ fn run(options: Options) -> u8 {
   criteria = options.criteria()
   timing = disk.Timing { watch: options.watch, settle: options.settle }
   folders = disk.observe(sweep, names, grid, criteria, timing)
-  survey = Survey.of(grid.sizes, grid.cell_count, folders, criteria)
-  if options.list { print_list(grid, survey) } else { print(report.text(grid, survey)) }
+  survey = Survey.of(grid, folders, criteria)
+  if options.list { print_list(survey) } else { print(report.text(survey)) }
   exit_code(survey)
 }
 
 // What the list leaves out goes to standard error, where it doesn't disturb a script.
-fn print_list(grid: Grid, survey: Survey) {
-  print(rerun.as_csv(grid, survey))
+fn print_list(survey: Survey) {
+  print(rerun.as_csv(survey))
   for line in report.left_alone_lines(survey) { warn(line) }
-  for name in report.stray_lines(survey) { warn("{name}: doesn't fit {grid.pattern.text()}") }
-  for doubt in doubts.about(grid, survey) { warn(doubt) }
+  for name in report.stray_lines(survey) {
+    warn("{name}: doesn't fit {survey.grid.pattern.text()}")
+  }
+
+  for doubt in doubts.about(survey) { warn(doubt) }
 }
 
 fn print(text: Str) { io.with_stdout(add => add(system.raw_name_bytes(text))) }

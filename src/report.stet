@@ -8,15 +8,16 @@ import ./rerun
 import ./survey { State, Survey }
 import ./wording
 
-pub fn text(grid: Grid, survey: Survey) -> Text {
+pub fn text(survey: Survey) -> Text {
+  grid = survey.grid
   var report = ""
   add_section(edit report, "Grid of {grid.cell_count.with_noun("run", "runs")}", grid_lines(grid))
   add_section(edit report, "Outcome", outcome_lines(survey))
-  add_section(edit report, "Holes", region_lines(grid, survey))
-  add_section(edit report, "To rerun", rerun_lines(grid, survey))
+  add_section(edit report, "Holes", region_lines(survey))
+  add_section(edit report, "To rerun", rerun_lines(survey))
   add_section(edit report, "Left alone", left_alone_lines(survey))
   add_section(edit report, "Folders that don't fit the pattern", stray_lines(survey))
-  add_section(edit report, "Worth checking", doubts.about(grid, survey))
+  add_section(edit report, "Worth checking", doubts.about(survey))
   report
 }
 
@@ -57,18 +58,18 @@ fn tally(states: [State]) -> Text {
 }
 
 // The largest regions come first.
-fn region_lines(grid: Grid, survey: Survey) -> List<Text> {
+fn region_lines(survey: Survey) -> List<Text> {
   var lines = List<(Int, Text)>()
   for region in survey.regions {
-    states = regions.cells_of(grid.sizes, region).map(cell => survey.states[cell])
-    lines.push((states.size, "{wording.describe(grid.axes, region)}: {tally(states)}"))
+    states = regions.cells_of(survey.grid.sizes, region).map(cell => survey.states[cell])
+    lines.push((states.size, "{wording.describe(survey.grid.axes, region)}: {tally(states)}"))
   }
 
   lines.sorted_by(line => -line.0).map(line => line.1)
 }
 
-fn rerun_lines(grid: Grid, survey: Survey) -> List<Text> {
-  rerun.rows(grid, survey).map(row => {
+fn rerun_lines(survey: Survey) -> List<Text> {
+  rerun.rows(survey).map(row => {
     if row.state is :missing { "{row.folder}: missing" } else { "{row.folder}: {row.reason}" }
   })
 }

@@ -1,12 +1,11 @@
 // The list of runs to do again.
 import csv
-import ./grid { Grid }
 import ./survey { State, Survey }
 
 // A missing run's folder is a name that would fit, and it has no reason.
 pub data Row { cell: Int, state: State, folder: Text, reason: Text }
 
-pub fn rows(grid: Grid, survey: Survey) -> List<Row> {
+pub fn rows(survey: Survey) -> List<Row> {
   var failures = Map<Int, Row>()
   for folder in survey.folders {
     if folder.is_stray { continue }
@@ -22,18 +21,18 @@ pub fn rows(grid: Grid, survey: Survey) -> List<Row> {
     if survey.states[cell] is :failed {
       list.push(failures.get(cell) else panic("a failed run has a folder that failed"))
     } else {
-      list.push(Row { cell, state: :missing, folder: grid.folder_name(cell), reason: "" })
+      list.push(Row { cell, state: :missing, folder: survey.grid.folder_name(cell), reason: "" })
     }
   }
 
   list
 }
 
-pub fn as_csv(grid: Grid, survey: Survey) -> Text {
+pub fn as_csv(survey: Survey) -> Text {
   var writer = csv.Writer.for_programs(',', :lf)
-  writer.write_row(grid.axes.map(axis => axis.name) + ["state", "folder", "reason"])
-  for row in rows(grid, survey) {
-    values = grid.values_of(row.cell).map(reading => reading.value.text())
+  writer.write_row(survey.grid.axes.map(axis => axis.name) + ["state", "folder", "reason"])
+  for row in rows(survey) {
+    values = survey.grid.values_of(row.cell).map(reading => reading.value.text())
     writer.write_row(values + [row.state.name, row.folder, row.reason])
   }
 

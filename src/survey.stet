@@ -2,7 +2,7 @@
 import ./activity { Activity }
 import ./grid { Grid }
 import ./outputs { Criteria, Evidence, Expectation }
-import ./regions { AxisSize, Region }
+import ./regions { Region }
 
 // If several folders have the same settings, the state with the highest rank is the run's.
 pub table State | rank: Int | is_hole: Bool {
@@ -30,38 +30,34 @@ pub fn Folder.unseen(name: Str, grid: Grid) -> Folder {
   Folder { name, is_stray: cell is none, cells, activity: :changed, evidence: Evidence {} }
 }
 
-pub data Survey {
-  folders: List<Folder>,
-  criteria: Criteria,
-  expectation: Expectation,
-  states: List<State>,  // one for each cell
-  rerun: List<Int>,
-  regions: List<Region>,
+pub type Survey {
+  pub readonly grid: Grid,
+  pub readonly folders: List<Folder>,
+  pub readonly criteria: Criteria,
+  pub readonly expectation: Expectation,
+  pub readonly states: List<State>,  // one for each cell
+  pub readonly rerun: List<Int>,
+  pub readonly regions: List<Region>,
 }
+  // The regions have only missing or failed runs, and together they have them all.
+  claim every region in @regions { regions.fits(@grid.sizes, region) }
+  claim every cell: Int {
+    regions.is_in_any(@grid.sizes, @regions, cell)
+      == (@states.get(cell) is some(:missing | :failed))
+  }
 
-pub fn Survey.of(
-  sizes: [AxisSize],
-  cell_count: Size,
-  take folders: List<Folder>,
-  criteria: Criteria,
-) -> Survey {
+pub fn Survey.of(take grid: Grid, take folders: List<Folder>, criteria: Criteria) -> Survey {
   stopped = folders.filter(folder => not folder.is_stray and folder.activity is :quiet)
   expectation = criteria.expectation(stopped.map(folder => folder.evidence))
 
-  var states = List.filled(cell_count, State.missing)
+  var states = List.filled(grid.cell_count, State.missing)
   for folder in folders {
     raise(edit states, folder.cells, folder.state(criteria, expectation))
   }
 
   is_hole = states.map(state => state.is_hole)
-  Survey {
-    folders,
-    criteria,
-    expectation,
-    states,
-    rerun: holes_in(is_hole),
-    regions: regions.cover(sizes, is_hole),
-  }
+  cover = regions.cover(grid.sizes, is_hole)
+  Survey { grid, folders, criteria, expectation, states, rerun: holes_in(is_hole), regions: cover }
 }
 
 // Returns what this folder alone says about its cells.
