@@ -6,26 +6,32 @@ import ./survey { State, Survey }
 pub data Row { cell: Int, state: State, folder: Text, reason: Text }
 
 pub fn rows(survey: Survey) -> List<Row> {
-  var failures = Map<Int, Row>()
-  for folder in survey.folders {
-    if folder.is_stray { continue }
-    reason = survey.criteria.failure(folder.evidence, survey.expectation.required) else continue
-    cell = folder.cells[0]
-    if not failures.has(cell) {
-      failures[cell] = Row { cell, state: :failed, folder: folder.name, reason }
-    }
-  }
+  claim result.map(row => row.cell) == survey.rerun
 
-  var list = List<Row>()
-  for cell in survey.rerun {
-    if survey.states[cell] is :failed {
-      list.push(failures.get(cell) else panic("a failed run has a folder that failed"))
+  failures = failures_by_cell(survey)
+  survey.rerun.map(cell => {
+    state = survey.states[cell]
+    if state is :failed {
+      failure = failures.get(cell) else panic("a failed run has a folder that failed")
+      Row { cell, state, folder: failure.folder, reason: failure.reason }
     } else {
-      list.push(Row { cell, state: :missing, folder: survey.grid.folder_name(cell), reason: "" })
+      Row { cell, state, folder: survey.grid.folder_name(cell), reason: "" }
     }
+  })
+}
+
+data Failure { folder: Text, reason: Text }
+
+// If a run failed in several folders, the first by name stands for them.
+fn failures_by_cell(survey: Survey) -> Map<Int, Failure> {
+  var failures = Map<Int, Failure>()
+  for folder in survey.folders {
+    if folder.is_stray or failures.has(folder.cells[0]) { continue }
+    reason = survey.criteria.failure(folder.evidence, survey.expectation.required) else continue
+    failures[folder.cells[0]] = Failure { folder: folder.name, reason }
   }
 
-  list
+  failures
 }
 
 pub fn as_csv(survey: Survey) -> Text {

@@ -39,6 +39,26 @@ pub type Survey {
   pub readonly rerun: List<Int>,
   pub readonly regions: List<Region>,
 }
+  // A run that may still be growing is never rerun, whatever its other folders look like.
+  claim every folder in @folders {
+    if folder.activity is not :quiet {
+      every cell in folder.cells { not @rerun.has(cell) }
+    }
+  }
+
+  // The list has each run that has no folder, or only folders that failed, once and in order.
+  claim every cell: Int {
+    @rerun.has(cell)
+      == (0 <= cell < @grid.cell_count and every folder in @folders {
+        if folder.cells.has(cell) { folder.state(@criteria, @expectation) is :missing | :failed }
+      })
+  }
+
+  claim every at in 1..@rerun.size { @rerun[at - 1] < @rerun[at] }
+  claim every cell: Int {
+    @rerun.has(cell) == (@states.get(cell) is some(:missing | :failed))
+  }
+
   // The regions have only missing or failed runs, and together they have them all.
   claim every region in @regions { regions.fits(@grid.sizes, region) }
   claim every cell: Int {
@@ -51,7 +71,14 @@ pub fn Survey.of(take grid: Grid, take folders: List<Folder>, criteria: Criteria
   expectation = criteria.expectation(stopped.map(folder => folder.evidence))
 
   var states = List.filled(grid.cell_count, State.missing)
-  for folder in folders {
+  for at, folder in folders {
+    invariant states.size == grid.cell_count
+    invariant every cell in 0..states.size {
+      states[cell].is_hole == every each in folders[..at] {
+        if each.cells.has(cell) { each.state(criteria, expectation).is_hole }
+      }
+    }
+
     raise(edit states, folder.cells, folder.state(criteria, expectation))
   }
 
@@ -75,14 +102,27 @@ pub fn Folder.state(self, criteria: Criteria, expectation: Expectation) -> State
 }
 
 fn raise(edit states: [State], cells: [Int], state: State) {
+  claim every cell in 0..states.size {
+    states[cell].is_hole == ((old states)[cell].is_hole and (state.is_hole or not cells.has(cell)))
+  }
+
   for cell in cells {
     if state.rank > states[cell].rank { states[cell] = state }
   }
 }
 
 fn holes_in(is_hole: [Bool]) -> List<Int> {
+  claim every cell: Int {
+    result.has(cell) == (0 <= cell < is_hole.size and is_hole[cell])
+  }
+
+  claim every at in 1..result.size { result[at - 1] < result[at] }
+
   var cells = List<Int>()
   for cell in 0..is_hole.size {
+    invariant every each: Int { cells.has(each) == (0 <= each < cell and is_hole[each]) }
+    invariant every at in 1..cells.size { cells[at - 1] < cells[at] }
+
     if is_hole[cell] { cells.push(cell) }
   }
 
