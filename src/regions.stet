@@ -47,11 +47,7 @@ pub fn count_cells(sizes: [AxisSize], limit: Size) -> Size? {
   claim if result is some(cells) { cells == volume(sizes) }
 
   var count = 1
-  for axis, size in sizes {
-    invariant count == volume(sizes[..axis])
-
-    count = try count.checked_mul(size)
-  }
+  for size in sizes { count = try count.checked_mul(size) }
 
   if count <= limit { count } else { none }
 }
@@ -125,13 +121,7 @@ fn add_row(edit cells: List<Int>, row: Int, size: AxisSize, span: Span) {
   }
 
   start = row * size
-  for next in start + span.first..start + span.last + 1 {
-    invariant every cell: Int {
-      cells.has(cell) == ((old cells).has(cell) or start + span.first <= cell < next)
-    }
-
-    cells.push(next)
-  }
+  for next in start + span.first..start + span.last + 1 { cells.push(next) }
 }
 
 // Returns regions that have only holes, and together have them all. They may overlap, since that
@@ -145,14 +135,9 @@ pub fn cover(sizes: [AxisSize], is_hole: [Bool]) -> List<Region> {
 
   var regions = List<Region>(), is_covered = List.filled(is_hole.size, false)
   for seed in 0..is_hole.size {
-    invariant is_covered.size == is_hole.size
     invariant every region in regions { has_only_holes(sizes, is_hole, region) }
     invariant every cell in 0..is_hole.size {
       if is_covered[cell] { is_in_any(sizes, regions, cell) }
-    }
-
-    invariant every cell in 0..seed {
-      if is_hole[cell] { is_covered[cell] }
     }
 
     if not is_hole[seed] or is_covered[seed] { continue }
@@ -181,14 +166,8 @@ fn best_region(sizes: [AxisSize], is_hole: [Bool], is_covered: [Bool], seed: Int
   start = region_at(sizes, seed)
   var best = start, best_score = (0, 0)
   for order in axis_orders(sizes) {
-    invariant has_only_holes(sizes, is_hole, best) and contains(sizes, best, seed)
-
     var region = start
-    for axis in order {
-      invariant has_only_holes(sizes, is_hole, region) and contains(sizes, region, seed)
-
-      stretch(sizes, is_hole, edit region, axis)
-    }
+    for axis in order { stretch(sizes, is_hole, edit region, axis) }
 
     cells = cells_of(sizes, region)
     score = (cells.count(cell => not is_covered[cell]), cells.size)
@@ -225,23 +204,8 @@ fn stretch(sizes: [AxisSize], is_hole: [Bool], edit region: Region, axis: Size) 
     if contains(sizes, old region, cell) { contains(sizes, region, cell) }
   }
 
-  loop {
-    invariant has_only_holes(sizes, is_hole, region)
-    invariant every cell: Int {
-      if contains(sizes, old region, cell) { contains(sizes, region, cell) }
-    }
-
-    if not add_slice(sizes, is_hole, edit region, axis, region[axis].first - 1) { break }
-  }
-
-  loop {
-    invariant has_only_holes(sizes, is_hole, region)
-    invariant every cell: Int {
-      if contains(sizes, old region, cell) { contains(sizes, region, cell) }
-    }
-
-    if not add_slice(sizes, is_hole, edit region, axis, region[axis].last + 1) { break }
-  }
+  while add_slice(sizes, is_hole, edit region, axis, region[axis].first - 1) {}
+  while add_slice(sizes, is_hole, edit region, axis, region[axis].last + 1) {}
 }
 
 // Extends the region to a position next to it, if that only adds holes, and returns whether it did.
@@ -300,8 +264,6 @@ proof fn joins_on_one_axis(
   last = sizes.size - 1
   if axis < last {
     joins_on_one_axis(sizes[..last], a[..last], b[..last], both[..last], axis, cell / sizes[last])
-  } else {
-    prove a[..last] == both[..last] and b[..last] == both[..last]
   }
 }
 
@@ -315,7 +277,6 @@ fn without_redundant(sizes: [AxisSize], regions: [Region], cell_count: Size) -> 
 
   var last_region = List.filled(cell_count, -1)
   for at, region in regions {
-    invariant last_region.size == cell_count
     invariant every cell in 0..cell_count {
       if is_in_any(sizes, regions[..at], cell) {
         0 <= last_region[cell] < at and contains(sizes, regions[last_region[cell]], cell)
@@ -327,8 +288,6 @@ fn without_redundant(sizes: [AxisSize], regions: [Region], cell_count: Size) -> 
 
   var kept = List<Region>(), is_covered = List.filled(cell_count, false)
   for at, region in regions {
-    invariant is_covered.size == cell_count
-    invariant every each in kept { regions.has(each) }
     invariant every cell in 0..cell_count {
       if is_covered[cell] { is_in_any(sizes, kept, cell) }
     }

@@ -72,7 +72,6 @@ pub fn Survey.of(take grid: Grid, take folders: List<Folder>, criteria: Criteria
 
   var states = List.filled(grid.cell_count, State.missing)
   for at, folder in folders {
-    invariant states.size == grid.cell_count
     invariant every cell in 0..states.size {
       states[cell].is_hole == every each in folders[..at] {
         if each.cells.has(cell) { each.state(criteria, expectation).is_hole }
@@ -120,9 +119,6 @@ fn holes_in(is_hole: [Bool]) -> List<Int> {
 
   var cells = List<Int>()
   for cell in 0..is_hole.size {
-    invariant every each: Int { cells.has(each) == (0 <= each < cell and is_hole[each]) }
-    invariant every at in 1..cells.size { cells[at - 1] < cells[at] }
-
     if is_hole[cell] { cells.push(cell) }
   }
 
