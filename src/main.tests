@@ -163,3 +163,61 @@ test "a grid that's too large is refused, with advice" with scenarios {
     expect result.exit_code == 2 and result.stderr.contains("(2 of run, 2 of V) make over 3 runs")
   })
 }
+
+type Fate = finished | crashed | cut_short | growing
+type Step = Int where 0 <= it <= 2
+type Spelling = Int where 0 <= it <= 3
+data Attempt { voltage: Step, nozzle: Step, spelling: Spelling, fate: Fate }
+type Attempts = List<Attempt> where it.size <= 12
+
+// The steps stand for 9.5, 10.5 and 11.5, whose order as text is different.
+fn spelled(step: Step, spelling: Spelling = 0) -> Text {
+  whole = 9 + step
+  match spelling {
+    0 => "{whole}.5"
+    1 => "0{whole}.50"
+    2 => "{whole}p5"
+    else => "{whole}5e-1"
+  }
+}
+
+fn Attempt.name(self) -> Text {
+  "V{spelled(@voltage, @spelling)}_d{spelled(@nozzle, @spelling)}"
+}
+
+test "the rerun list matches a simple model" (first: Attempt, more: Attempts) with scenarios {
+  attempts = Map.of([first] + more, attempt => (attempt.name(), attempt)).values()
+  var expected = List<Text>()
+  for voltage in Set.of(attempts.map(attempt => attempt.voltage)).keys().sorted() {
+    for nozzle in Set.of(attempts.map(attempt => attempt.nozzle)).keys().sorted() {
+      here = attempts.filter(attempt => attempt.voltage == voltage and attempt.nozzle == nozzle)
+      if here.any(attempt => attempt.fate is :finished | :growing) { continue }
+      state = if here.is_empty() { "missing" } else { "failed" }
+      expected.push("{spelled(voltage)},{spelled(nozzle)},{state}")
+    }
+  }
+
+  with_sweep("", () => {
+    for attempt in attempts {
+      finish(attempt.name(), log: match attempt.fate {
+        :finished => "End\n"
+        :crashed => "Fatal\nEnd\n"
+        :cut_short | :growing => "step 1\n"
+      })
+    }
+
+    process = start_command("sweep --list --success End --settle 0s")
+    wait(1s)
+    for attempt in attempts {
+      if attempt.fate is :growing {
+        write_file("sweep/{attempt.name()}/drop.csv", "longer than it was")
+      }
+    }
+
+    is_complete = not attempts.any(attempt => attempt.fate is :growing)
+    expected_code = if not expected.is_empty() { 1 } else if is_complete { 0 } else { 3 }
+    expect process.wait_for_exit(1m) == expected_code
+    expect process.stdout().lines()[1..].map(row => row.split(',').list()[..3].join(","))
+      == expected
+  })
+}
