@@ -31,7 +31,7 @@ data Options {
   watch: Duration = 2s,        // how long to watch for growing files
   settle: Duration = 5m,       // how long after its last write a run still counts as running
   max_runs: Size = 1_000_000,  // refuse a larger grid, as a misreading of the names
-} where watch >= 0s and settle >= 0s, "a time can't be negative"
+}
 
 Options is cli.Cli {
   folder as "FOLDER",
