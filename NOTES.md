@@ -12,3 +12,18 @@
 4. Together, the regions cover all the missing and failed runs.
 5. Different spellings of one decimal value are one setting, and different values never are.
 6. A survey changes nothing in the result folders.
+
+## Other rules
+- A region is an unbroken range of values for each setting. Regions may overlap, so their counts may add up to more than the rerun list. None is covered by the others, and none includes a running or unreadable run.
+- If several folders have the same settings, the run is running if any of them is, or else done if any is, or else unreadable if any is, or else failed.
+- A folder whose name doesn't fit the pattern is listed, and never makes a run done or failed. But while it's growing or unreadable, it keeps off the rerun list each run whose values are all in its name, as `V20_d25_retry` does.
+- The grid comes from the folders that are there at the start. One that appears or goes during the survey counts as running.
+- Values are exact decimals, so 0.3 and 0.30000000000000004 differ. Units aren't converted, a comma isn't a decimal point, and an exponent has at most three digits.
+- In an inferred pattern, the dash in `V-20` is a separator, unless other names have none there. The `p` in `3p5` is a decimal point, unless settings are run together, as in `v20p3n25`.
+- A missing run's folder is named with each value's commonest spelling, and nothing in place of a `*`.
+- Inferred outputs ignore the numbers in file names, so any `frame_*.vtk` will do. Hidden files and `*.err` are never inferred.
+- `--expect` and `--log` match a file's name or its path in the run, with `*` and `?`. Words match whole and in any case. A file with a NUL in its first 16 bytes isn't searched.
+- Every log in a folder counts, even one left by an earlier attempt. Clear the folder before a rerun, or narrow `--log`.
+- Links are followed, except those that lead to a folder above them or above the runs. A broken link in place of a run makes it unreadable, and one inside a run is a missing file.
+- A file that's dated in the future counts as just written. `--settle 0s` turns the test of age off altogether.
+- Where an inference looks doubtful, the report says so under "Worth checking". With `--list`, that and the folders that were left alone or don't fit go to standard error.
