@@ -11,6 +11,7 @@ test "any sign of life counts" {
   expect between(look(), :in_flux, 5m) == :changed
   expect between(look(), look(open_file: "a.log"), 5m) == :open("a.log")
   expect between(look(), :unreadable("denied"), 5m) == :unknown("denied")
+  expect between(:unreadable("denied"), look(), 5m) == :unknown("denied")
 }
 
 test "a write is recent until the settling time is up, even if it's dated in the future" {

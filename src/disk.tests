@@ -1,5 +1,6 @@
 import file_details
-import system { FakeDisk }
+import sim
+import system { FakeDisk, FileTime }
 import ./activity { Activity }
 import ./pattern { Pattern }
 
@@ -51,6 +52,69 @@ test "a file that grows, appears or goes is a change, at any depth" {
   })
 
   expect activities(folders) == [:changed, :quiet]
+}
+
+const output: Path = "sweep/V1/out/drop.csv"
+
+// Gives an output and its folder an old time, as a file server with a coarse clock might.
+fn backdate(file: Path, nanos: Int = 0) {
+  time = FileTime.from_seconds(1_000_000_000)
+  file_details.set_times("sweep/V1/out", time, time)
+  file_details.set_times(file, FileTime.from_seconds(time.seconds, nanos), time)
+}
+
+type Difference = nothing | size | time | identity | file_name
+
+test "a file's size, time, identity or name is enough by itself to show a change" {
+  difference = each(Difference.all)
+  backdate(output)
+  folders = observe_while(() => match difference {
+    :nothing => backdate(output)
+    :size => {
+      io.open_to_write(output).write_at(4, "3,4\n")
+      backdate(output)
+    }
+    :time => {
+      io.open_to_write(output).write_at(0, "3,4\n")
+      backdate(output, nanos: 1)
+    }
+    :identity => {
+      io.save(output, "3,4\n")
+      backdate(output)
+    }
+    :file_name => {
+      io.rename(output, "sweep/V1/out/final.csv")
+      backdate("sweep/V1/out/final.csv")
+    }
+  })
+
+  expect activities(folders) == [if difference is :nothing { :quiet } else { :changed }, :quiet]
+}
+
+test "a run's age is that of the newest thing in it, wherever that is" {
+  sim.set_max_delay(0ms)
+  newest = each("V1", "V1/empty.csv", "V1/out", "V1/out/drop.csv")
+  time = FileTime.of(Clock.now() + 59m)
+  file_details.set_times(path_to("sweep/{newest}"), time, time)
+  expect activities(observe_while(() => {})) == [:recent(62s), :quiet]
+}
+
+test "a disk error never makes a growing run look stopped, or hides a run or its output" {
+  is_growing = each(false, true)
+  writer = io.open_to_write(output)
+  if not is_growing { writer.close() }
+  good_calls = each(0..=200)
+  Fs.failing_calls = [good_calls]
+  folders = observe_while(() => {}) catch io.Error(_) { return }
+  expect folders.map(folder => folder.name) == ["V1", "V2"]
+  if folders[0].activity is :quiet {
+    expect not is_growing and folders[0].evidence.outputs.keys() == ["out/drop.csv"]
+  }
+
+  if folders[1].activity is :quiet { expect folders[1].evidence.crash is not none }
+
+  // Every call has had its turn to fail.
+  if good_calls == 200 { expect not Fs.failing_calls.is_empty() }
 }
 
 test "a run that starts during the survey is noticed" {
