@@ -105,6 +105,49 @@ test "a run isn't rerun while it grows, or until it has settled" with scenarios 
   })
 }
 
+// The lists in these two tests are README.md's.
+test "each of the usual failure words fails a run" with scenarios {
+  word = each(
+    "fatal",
+    "diverged",
+    "nan",
+    "segmentation fault",
+    "core dumped",
+    "killed",
+    "out of memory",
+    "traceback",
+    "due to time limit",
+  )
+
+  with_sweep("", () => {
+    finish("V20_d1", log: "step 1\n*** JOB 7 {word.upper_ascii()} ***\n")
+    finish("V30_d1", log: "error = 1e-9\nwarning: resonance\n")
+    expect list("--settle 0s").stdout == "{header}20,1,failed,V20_d1,solver.log says '{word}'\n"
+  })
+}
+
+test "each of the usual logs is searched, and no other file" with scenarios {
+  log = each("job.log", "job.out", "job.err", "log", "log.interFoam", "logs/log")
+  with_sweep("V20_d1 V30_d1", () => {
+    write_file("sweep/V20_d1/{log}", "fatal")
+    write_file("sweep/V30_d1/notes.txt", "fatal")
+    expect list("--settle 0s").stdout == "{header}20,1,failed,V20_d1,{log} says 'fatal'\n"
+  })
+}
+
+test "by default, a run is watched for 2 seconds and settles in 5 minutes" with scenarios {
+  with_sweep("V20_d1", () => {
+    process = start_command("sweep --list --settle 0s")
+    wait(1900ms)
+    finish("V20_d1", log: "fatal")
+    expect process.wait_for_exit(1s) == 3
+    wait(299s)
+    expect list("--watch 0s").exit_code == 3
+    wait(1s)
+    expect list("--watch 0s").exit_code == 1
+  })
+}
+
 test "options say what a good run looks like" with scenarios {
   with_sweep("V20_d1", () => {
     failed = "{header}20,1,failed,V20_d1,"
@@ -113,6 +156,10 @@ test "options say what a good run looks like" with scenarios {
     expect list("--success Finished").stdout == "{failed}no log says 'Finished'\n"
     expect list("--log *.csv --failure volume").stdout == "{failed}drop.csv says 'volume'\n"
     expect list("--expect drop.csv --success end").exit_code == 0
+
+    finish("V20_d1", log: "fatal")
+    expect list("--settle 0s --failure oops").exit_code == 0
+    expect list("--settle 0s --log *.csv").exit_code == 0
   })
 }
 
