@@ -64,10 +64,16 @@ pub fn Grid.cell_of(self, name: Str) -> Int? {
   regions.cell_at(@sizes, positions)
 }
 
+// Returns every value that a name might be giving, without signs. The pattern finds some that the
+// name alone doesn't show, such as the 3.5 in v20p3p5_retry.
+fn Grid.magnitudes_in(self, name: Str) -> List<Number> {
+  naming.magnitudes_in(name) + @pattern.read_within(name).map(reading => reading.value.magnitude())
+}
+
 // Returns the cells that a name which doesn't fit, such as V20_d25_retry, might be a run of. Those
 // are the ones that have all their varying values somewhere in the name.
 pub fn Grid.cells_suggested_by(self, name: Str) -> List<Int> {
-  magnitudes = naming.magnitudes_in(name)
+  magnitudes = @magnitudes_in(name)
   if magnitudes.is_empty() { return [] }
   var cells: List<Int> = [0]
   for axis in @axes {

@@ -4,6 +4,10 @@ fn grid_of(names: Str, extras: [Extra] = [], max_cells: Size = 100) -> Grid {
 
 fn spellings(axis: Axis) -> Text { axis.values.map(reading => reading.spelling).join(" ") }
 
+fn suggested(grid: Grid, name: Str) -> Text {
+  grid.cells_suggested_by(name).map(cell => grid.folder_name(cell)).join(" ")
+}
+
 fn extra(setting: Str, spelling: Str) -> Extra {
   value = Number.read(spelling) else panic("that's a number")
   Extra { setting, reading: Reading { value, spelling } }
@@ -34,6 +38,30 @@ test "a name that doesn't fit suggests the cells whose values it has" {
   name = each("V30_d1_retry", "d1.0-v30", ".V30_d1.tmp")
   expect grid.cells_suggested_by(name).map(cell => grid.folder_name(cell)) == ["V30_d1"]
   expect grid.cells_suggested_by(each("V30", "plots", "archive_2025")).is_empty()
+}
+
+test "a name that doesn't fit suggests both signs, since a dash may not be one" {
+  grid = grid_of("V-20_d1 V20_d1 V-30_d2")
+  expect suggested(grid, each("V=-20_d1_retry", "V-20_d1_retry", "V20_d1_retry"))
+    == "V-20_d1 V20_d1"
+  expect suggested(grid, "V=-30_d1_retry") == "V-30_d1"
+}
+
+test "a name that doesn't fit can leave out a setting that never varies" {
+  expect suggested(grid_of("V20_d1 V30_d1"), "V30_retry") == "V30_d1"
+  expect suggested(grid_of("V20_d1"), "plots") == ""
+}
+
+test "a run's name suggests that run, whatever is added before or after it" {
+  pattern = Pattern.parse(each(`V={V}_d={d}`, `v{v}p{p}`, `V.{V}_d.{d}`, `{V}V_{d}µm`, `{V}-{d}`))
+  names = ["20", "-30", "12.5", "5", "3p5", "4e-6"].map(value => pattern.fill([value, value]))
+  grid = Grid.of(pattern, names, [], 100)
+  for (before, after) in [("", "_retry"), (".", ".tmp"), ("new-", ""), ("é.", " (copy)")] {
+    for cell in 0..grid.cell_count {
+      name = grid.folder_name(cell)
+      expect suggested(grid, "{before}{name}{after}").words().has(name)
+    }
+  }
 }
 
 test "a grid with no runs, or too many, is refused" {

@@ -78,6 +78,21 @@ pub fn Pattern.read(self, name: Str) -> List<Reading>? {
   read_parts(@parts, name, edit tried)
 }
 
+// Returns the values from each part of a name that fits, such as the 20V_3us in .20V_3us.tmp.
+pub fn Pattern.read_within(self, name: Str) -> List<Reading> {
+  start_of_name = Pattern { parts: @parts + [Part.anything] }
+  var readings = List<Reading>(), rest = name
+  while rest.bytes.decode_char(0) is some((first, char_size)) {
+    if start_of_name.read(rest) is some(found) { readings.extend(found) }
+
+    // No part starts inside a number, or 12.5V would give 2.5 and 5 too.
+    number_end = if first.is_digit() { number.end_of_number(rest, 0) } else { none }
+    rest = rest[(number_end else char_size)..]
+  }
+
+  readings
+}
+
 // How many parts and bytes were left at each try. Without this, many stars take exponential time.
 type Tried = Set<(Size, Size)>
 

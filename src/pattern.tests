@@ -26,6 +26,13 @@ test "a star stands for any text" {
   expect values(`V{v}*`, "V20") == "20"
 }
 
+test "the parts of a name that fit may start at a dot or after it, but not inside a number" {
+  pattern = Pattern.parse(`{v}V`)
+  expect pattern.read_within(".20V.tmp").map(reading => reading.spelling) == [".20", "20"]
+  expect pattern.read_within("é12.5V_retry").map(reading => reading.spelling) == ["12.5"]
+  expect pattern.read_within(each("", "V20")).is_empty()
+}
+
 test "a pattern prints as it was written, and makes names that fit it" {
   pattern = Pattern.parse(`run*_V{voltage}_d{nozzle}`)
   expect pattern.text() == `run*_V{voltage}_d{nozzle}`
