@@ -1,5 +1,6 @@
 // These tests run the real main on a simulated machine.
-import server/scenarios { CommandResult, run_command, start_command, wait, write_file }
+import server/scenarios { CommandResult, main_host, run_command, start_command, wait, write_file }
+import ./survey { State }
 
 // Runs a scene an hour after these folders, in "sweep", got a finished run's files.
 fn with_sweep(done: Str, scene: fn()) {
@@ -211,49 +212,86 @@ test "a grid that's too large is refused, with advice" with scenarios {
   })
 }
 
-type Fate = finished | crashed | cut_short | growing
-type Step = Int where 0 <= it <= 2
+table Fate   | has_stopped: Bool | log: Str {
+  finished   | true              | "End\n"
+  crashed    | true              | "Fatal\nEnd\n"
+  cut_short  | true              | "step 1\n"
+  growing    | false             | "step 1\n"
+  unreadable | false             | "step 1\n"
+}
+
+// The steps stand for -10.5, 9.5, 10.5 and 11.5, whose order as text is different.
+type Step = Int where -1 <= it <= 2
+type PositiveStep = Int where 0 <= it <= 2
 type Spelling = Int where 0 <= it <= 3
-data Attempt { voltage: Step, nozzle: Step, spelling: Spelling, fate: Fate }
+data Attempt { voltage: Step, nozzle: PositiveStep, spelling: Spelling, fate: Fate, is_stray: Bool }
 type Attempts = List<Attempt> where it.size <= 12
 
-// The steps stand for 9.5, 10.5 and 11.5, whose order as text is different.
 fn spelled(step: Step, spelling: Spelling = 0) -> Text {
-  whole = 9 + step
+  (sign, whole) = if step < 0 { ("-", 10) } else { ("", 9 + step) }
   match spelling {
-    0 => "{whole}.5"
-    1 => "0{whole}.50"
-    2 => "{whole}p5"
-    else => "{whole}5e-1"
+    0 => "{sign}{whole}.5"
+    1 => "{sign}0{whole}.50"
+    2 => "{sign}{whole}p5"
+    else => "{sign}{whole}5e-1"
   }
 }
 
 fn Attempt.name(self) -> Text {
-  "V{spelled(@voltage, @spelling)}_d{spelled(@nozzle, @spelling)}"
+  suffix = if @is_stray { "_retry" } else { "" }
+  "V{spelled(@voltage, @spelling)}_d{spelled(@nozzle, @spelling)}{suffix}"
 }
 
-test "the rerun list matches a simple model" (first: Attempt, more: Attempts) with scenarios {
-  attempts = Map.of([first] + more, attempt => (attempt.name(), attempt)).values()
-  var expected = List<Text>()
-  for voltage in Set.of(attempts.map(attempt => attempt.voltage)).keys().sorted() {
-    for nozzle in Set.of(attempts.map(attempt => attempt.nozzle)).keys().sorted() {
-      here = attempts.filter(attempt => attempt.voltage == voltage and attempt.nozzle == nozzle)
-      if here.any(attempt => attempt.fate is :finished | :growing) { continue }
-      state = if here.is_empty() { "missing" } else { "failed" }
-      expected.push("{spelled(voltage)},{spelled(nozzle)},{state}")
+fn Attempt.mentions(self, step: Step) -> Bool { [@voltage.abs(), @nozzle].has(step.abs()) }
+
+// Returns the values and the state of each run in the grid, by the rules in NOTES.md.
+fn model_runs(attempts: [Attempt]) -> List<(Text, State)> {
+  fitting = attempts.filter(attempt => not attempt.is_stray)
+  voltages = Set.of(fitting.map(attempt => attempt.voltage)).keys().sorted()
+  nozzles = Set.of(fitting.map(attempt => attempt.nozzle)).keys().sorted()
+  var runs = List<(Text, State)>()
+  for voltage in voltages {
+    for nozzle in nozzles {
+      own = fitting.filter(attempt => attempt.voltage == voltage and attempt.nozzle == nozzle)
+      strays = attempts.filter(attempt => {
+        attempt.is_stray
+          and not attempt.fate.has_stopped
+          and (voltages.size == 1 or attempt.mentions(voltage))
+          and (nozzles.size == 1 or attempt.mentions(nozzle))
+      })
+
+      state = model_state((own + strays).map(attempt => attempt.fate))
+      runs.push(("{spelled(voltage)},{spelled(nozzle)}", state))
     }
   }
 
+  runs
+}
+
+fn model_state(fates: [Fate]) -> State {
+  if fates.has(:growing) { return :running }
+  if fates.has(:finished) { return :done }
+  if fates.has(:unreadable) { return :unreadable }
+  if fates.is_empty() { :missing } else { :failed }
+}
+
+fn check_against_model(attempts: [Attempt]) {
+  runs = model_runs(attempts)
+  holes = runs.filter(run => run.1 is :missing | :failed)
+  is_complete = runs.all(run => run.1 is :done)
+
+  // Strays could outvote the other names, and a dash in every name is taken for a separator.
+  needs_pattern = attempts.any(each => each.is_stray) or attempts.all(each => each.voltage < 0)
+  option = if needs_pattern { ` --pattern V{V}_d{d}` } else { "" }
   with_sweep("", () => {
     for attempt in attempts {
-      finish(attempt.name(), log: match attempt.fate {
-        :finished => "End\n"
-        :crashed => "Fatal\nEnd\n"
-        :cut_short | :growing => "step 1\n"
-      })
+      finish(attempt.name(), log: attempt.fate.log)
+      if attempt.fate is :unreadable {
+        main_host().edit_disk(disk => disk.denied.push("sweep/{attempt.name()}/solver.log"))
+      }
     }
 
-    process = start_command("sweep --list --success End --settle 0s")
+    process = start_command("sweep --list --success End --settle 0s{option}")
     wait(1s)
     for attempt in attempts {
       if attempt.fate is :growing {
@@ -261,10 +299,20 @@ test "the rerun list matches a simple model" (first: Attempt, more: Attempts) wi
       }
     }
 
-    is_complete = not attempts.any(attempt => attempt.fate is :growing)
-    expected_code = if not expected.is_empty() { 1 } else if is_complete { 0 } else { 3 }
+    expected_code = if not holes.is_empty() { 1 } else if is_complete { 0 } else { 3 }
     expect process.wait_for_exit(1m) == expected_code
     expect process.stdout().lines()[1..].map(row => row.split(',').list()[..3].join(","))
-      == expected
+      == holes.map(((values, state)) => "{values},{state.name}")
   })
+}
+
+test "the rerun list matches a simple model" (first: Attempt, more: Attempts) with scenarios {
+  attempts = [Attempt { ..first, is_stray: false }] + more
+  check_against_model(Map.of(attempts, attempt => (attempt.name(), attempt)).values())
+}
+
+test "every pair of folders for one run matches the model" with scenarios {
+  first = Attempt { voltage: -1, nozzle: 0, spelling: 0, fate: each(Fate.all), is_stray: false }
+  second = Attempt { ..first, spelling: 2, fate: each(Fate.all), is_stray: each(false, true) }
+  check_against_model([first, second, Attempt { ..first, voltage: 2, fate: :finished }])
 }
