@@ -96,6 +96,10 @@ fn Options.grid_for(self, names: [Text]) -> Grid {
 }
 
 fn exit_code(survey: Survey) -> u8 {
+  claim result is 0 | 1 | 3
+  claim (result == 0) == every state in survey.states { state is :done }
+  claim (result == 1) == any state in survey.states { state is :missing | :failed }
+
   if not survey.rerun.is_empty() {
     1
   } else if survey.states.all(state => state is :done) {

@@ -99,8 +99,17 @@ pub fn Criteria.expectation(self, runs: [Evidence]) -> Expectation {
   expectation
 }
 
+pub spec fn Criteria.are_met(self, run: Evidence, required: [Text]) -> Bool {
+  run.crash is none
+    and (run.has_content or run.outputs.size > 0)
+    and (@success_word is none or run.has_success_word)
+    and every output in required { run.outputs.has(output) }
+}
+
 // Returns why the run failed, or none if it didn't.
 pub fn Criteria.failure(self, run: Evidence, required: [Text]) -> Text? {
+  claim (result is none) == @are_met(run, required)
+
   if run.crash is some(reason) { return reason }
   if not run.has_content and run.outputs.is_empty() { return "it has no output" }
   if required.first_where(output => not run.outputs.has(output)) is some(output) {

@@ -7,6 +7,7 @@ pub data Row { cell: Int, state: State, folder: Text, reason: Text }
 
 pub fn rows(survey: Survey) -> List<Row> {
   claim result.map(row => row.cell) == survey.rerun
+  claim every row in result { survey.states.get(row.cell) == row.state }
 
   failures = failures_by_cell(survey)
   survey.rerun.map(cell => {

@@ -30,6 +30,35 @@ pub fn Folder.unseen(name: Str, grid: Grid) -> Folder {
   Folder { name, is_stray: cell is none, cells, activity: :changed, evidence: Evidence {} }
 }
 
+pub spec fn Folder.has_finished(self, criteria: Criteria, required: [Text]) -> Bool {
+  @activity is :quiet and not @is_stray and criteria.are_met(@evidence, required)
+}
+
+// A run's state, as NOTES.md gives it. This mustn't use `Folder.state` or the ranks, which it
+// checks.
+pub spec fn true_state(
+  cell: Int,
+  folders: [Folder],
+  criteria: Criteria,
+  required: [Text],
+) -> State {
+  if any each in folders {
+    each.cells.has(cell) and each.activity is not :quiet | :unknown(_)
+  } {
+    :running
+  } else if any each in folders {
+    each.cells.has(cell) and each.has_finished(criteria, required)
+  } {
+    :done
+  } else if any each in folders { each.cells.has(cell) and each.activity is :unknown(_) } {
+    :unreadable
+  } else if any each in folders { each.cells.has(cell) and not each.is_stray } {
+    :failed
+  } else {
+    :missing
+  }
+}
+
 pub type Survey {
   pub readonly grid: Grid,
   pub readonly folders: List<Folder>,
@@ -46,11 +75,25 @@ pub type Survey {
     }
   }
 
+  // Nor is a run that has finished in any folder.
+  claim every folder in @folders {
+    if folder.has_finished(@criteria, @expectation.required) {
+      every cell in folder.cells { not @rerun.has(cell) }
+    }
+  }
+
+  claim @states.size == @grid.cell_count
+  claim every cell, state in @states {
+    state == true_state(cell, @folders, @criteria, @expectation.required)
+  }
+
   // The list has each run that has no folder, or only folders that failed, once and in order.
   claim every cell: Int {
     @rerun.has(cell)
       == (0 <= cell < @grid.cell_count and every folder in @folders {
-        if folder.cells.has(cell) { folder.state(@criteria, @expectation) is :missing | :failed }
+        if folder.cells.has(cell) {
+          folder.activity is :quiet and not folder.has_finished(@criteria, @expectation.required)
+        }
       })
   }
 
@@ -67,15 +110,16 @@ pub type Survey {
   }
 
 pub fn Survey.of(take grid: Grid, take folders: List<Folder>, criteria: Criteria) -> Survey {
+  claim identical(result.grid, grid) and identical(result.folders, folders)
+  claim identical(result.criteria, criteria)
+
   stopped = folders.filter(folder => not folder.is_stray and folder.activity is :quiet)
   expectation = criteria.expectation(stopped.map(folder => folder.evidence))
 
   var states = List.filled(grid.cell_count, State.missing)
   for at, folder in folders {
     invariant every cell in 0..states.size {
-      states[cell].is_hole == every each in folders[..at] {
-        if each.cells.has(cell) { each.state(criteria, expectation).is_hole }
-      }
+      states[cell] == true_state(cell, folders[..at], criteria, expectation.required)
     }
 
     raise(edit states, folder.cells, folder.state(criteria, expectation))
@@ -87,7 +131,7 @@ pub fn Survey.of(take grid: Grid, take folders: List<Folder>, criteria: Criteria
 }
 
 // Returns what this folder alone says about its cells.
-pub fn Folder.state(self, criteria: Criteria, expectation: Expectation) -> State {
+fn Folder.state(self, criteria: Criteria, expectation: Expectation) -> State {
   match @activity {
     :changed | :open(_) | :recent(_) => :running
     :unknown(_) => :unreadable
@@ -102,7 +146,12 @@ pub fn Folder.state(self, criteria: Criteria, expectation: Expectation) -> State
 
 fn raise(edit states: [State], cells: [Int], state: State) {
   claim every cell in 0..states.size {
-    states[cell].is_hole == ((old states)[cell].is_hole and (state.is_hole or not cells.has(cell)))
+    states[cell]
+      == if cells.has(cell) and state.rank > (old states)[cell].rank {
+        state
+      } else {
+        (old states)[cell]
+      }
   }
 
   for cell in cells {
