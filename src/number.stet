@@ -1,4 +1,7 @@
 // Exact decimal numbers, as people spell them in the names of folders.
+part proofs/number
+
+import ./exact { Value }
 
 const decimal_digits = ascii_set("0123456789")
 
@@ -8,20 +11,37 @@ const max_exponent_digits = 3
 // The value is 0.DIGITS times ten to the power `scale`. The digits neither start nor end with 0,
 // and zero has none, no sign and a scale of 0. So each value has one form, which `==` can compare.
 pub type Number { is_negative: Bool, digits: Text, scale: Int }
+  claim exact.are_digits(@digits)
+  claim if @digits.is_empty() {
+    not @is_negative and @scale == 0
+  } else {
+    @digits[0] != '0' and @digits[@digits.size - 1] != '0'
+  }
+
+pub spec fn Number.value(self) -> Value {
+  units = value_of_digits(@digits, 10)
+  Value { units: if @is_negative { -units } else { units }, exponent: @scale - @digits.size }
+}
 
 // Reads a whole text such as 20, 020.50, +20, -.5, 2e1, or 20p5 for 20.5.
 pub fn Number.read(text: Str) -> Number? {
   if end_of_number(text, 0) != text.size { return none }
-  plain = text.lower_ascii().replace("p", ".")
-  (mantissa, exponent) = plain.cut('e')
-  (whole, fraction) = mantissa.trim_chars(ascii_set("+-")).cut('.')
-  all_digits = "{whole}{fraction else ""}"
-  digits = all_digits.trim_chars("0")
-  if digits.is_empty() { return Number { is_negative: false, digits: "", scale: 0 } }
+  start = if text[0] is '+' | '-' { 1 } else { 0 }
+  point = text.skip(start, decimal_digits)
+  fraction = if text.get(point) is some('.' | 'p' | 'P') { point + 1 } else { point }
+  end = text.skip(fraction, decimal_digits)
+  exponent = if end == text.size { "0" } else { text[end + 1..] }
+  power = exponent.to_int() else panic("an exponent has at most three digits")
+  Number.of(text[0] == '-', text[start..point] + text[fraction..end], point - start + power)
+}
 
-  power = (exponent else "0").to_int() else panic("an exponent has at most three digits")
-  scale = whole.size - all_digits.skip(0, "0") + power
-  Number { is_negative: text.starts_with("-"), digits, scale }
+// Makes a Number from digits that may start or end with zeros.
+fn Number.of(is_negative: Bool, digits: Str, scale: Int) -> Number {
+  proved require exact.are_digits(digits)
+
+  start = digits.skip(0, "0")
+  if start == digits.size { return Number { is_negative: false, digits: "", scale: 0 } }
+  Number { is_negative, digits: digits[start..].trim_end_chars("0"), scale: scale - start }
 }
 
 // Returns where the longest number that starts at `start` ends, or none if none starts there.

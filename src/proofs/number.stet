@@ -1,0 +1,45 @@
+part of number
+
+spec fn Number.unsigned_value(self) -> Value {
+  Value { units: value_of_digits(@digits, 10), exponent: @scale - @digits.size }
+}
+
+proof fn nearer_zero_is_smaller(a: Number, b: Number) {
+  require a.digits.size > 0 and b.digits.size > 0
+  claim if a.is_nearer_zero(b) { a.unsigned_value().is_below(b.unsigned_value()) }
+
+  common = min(a.value().exponent, b.value().exponent)
+  prove a.unsigned_value().in_units(common) == exact.padded(a.digits, a.scale - common)
+  prove b.unsigned_value().in_units(common) == exact.padded(b.digits, b.scale - common)
+  if a.scale < b.scale {
+    exact.first_digit_weighs_most(a.digits, a.scale - common)
+    exact.first_digit_weighs_most(b.digits, b.scale - common)
+    exact.first_digit_weighs_most(b.digits.bytes[1..], b.scale - common - 1)
+    power_grows_with_exponent(10, a.scale - common, b.scale - common - 1)
+    prove exact.padded(b.digits, b.scale - common) >= exact.ten_to(b.scale - common - 1)
+  } else if a.is_nearer_zero(b) {
+    exact.fractions_sort_as_text(a.digits, b.digits, a.scale - common)
+  }
+}
+
+proof fn sign_is_right(number: Number, exponent: Int) {
+  claim number.value().in_units(exponent)
+    == number.sign() * number.unsigned_value().in_units(exponent)
+  claim number.digits.size == 0 or number.unsigned_value().in_units(exponent) > 0
+
+  prove number.digits.size == 0 or value_of_digits(number.digits, 10) > 0
+}
+
+// Numbers are equal, and in order, just when their values are.
+pub proof fn compares_by_value(a: Number, b: Number) {
+  claim (a == b) == a.value().equals(b.value())
+  claim a.is_below(b) == a.value().is_below(b.value())
+
+  common = min(a.value().exponent, b.value().exponent)
+  sign_is_right(a, common)
+  sign_is_right(b, common)
+  if a.digits.size > 0 and b.digits.size > 0 {
+    nearer_zero_is_smaller(a, b)
+    nearer_zero_is_smaller(b, a)
+  }
+}
