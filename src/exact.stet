@@ -23,6 +23,51 @@ pub spec fn Value.is_below(self, other: Value) -> Bool {
   @in_units(common) < other.in_units(common)
 }
 
+// The parts of a written number, such as -020p50E+3. One that's left out is empty.
+pub spec data Spelling {
+  sign: List<u8>,
+  whole: List<u8>,
+  point: List<u8>,
+  fraction: List<u8>,
+  e: List<u8>,
+  exponent_sign: List<u8>,
+  exponent: List<u8>,
+}
+
+pub spec fn is_sign(text: [u8]) -> Bool { text is [] | ['+' | '-'] }
+
+pub spec fn Spelling.is_valid(self) -> Bool {
+  has_mantissa = match @point {
+    [] => @whole.size > 0 and @fraction.size == 0
+    ['.'] => @whole.size > 0 or @fraction.size > 0
+    ['p' | 'P'] => @whole.size > 0 and @fraction.size > 0
+    else => false
+  }
+
+  ends_well = match @e {
+    [] => @exponent_sign.size == 0 and @exponent.size == 0
+    ['e' | 'E'] => is_sign(@exponent_sign) and @exponent.size > 0 and are_digits(@exponent)
+    else => false
+  }
+
+  is_sign(@sign) and are_digits(@whole) and are_digits(@fraction) and has_mantissa and ends_well
+}
+
+pub spec fn Spelling.spells(self, text: [u8]) -> Bool {
+  @is_valid() and text == @sign + @whole + @point + @fraction + @e + @exponent_sign + @exponent
+}
+
+pub spec fn signed(sign: [u8], digits: [u8]) -> Int {
+  if sign is ['-'] { -value_of_digits(digits, 10) } else { value_of_digits(digits, 10) }
+}
+
+pub spec fn Spelling.value(self) -> Value {
+  Value {
+    units: signed(@sign, @whole + @fraction),
+    exponent: signed(@exponent_sign, @exponent) - @fraction.size,
+  }
+}
+
 // Two values can be compared in any unit that's small enough.
 pub proof fn compare_in_units(a: Value, b: Value, exponent: Int) {
   require exponent <= a.exponent and exponent <= b.exponent
@@ -44,6 +89,25 @@ pub proof fn joined_digits(front: [u8], back: [u8]) {
     joined_digits(front, back[..back.size - 1])
     prove (front + back)[..front.size + back.size - 1] == front + back[..back.size - 1]
   }
+}
+
+pub proof fn zeros_are_nothing(digits: [u8]) {
+  require every digit in digits { digit == '0' }
+  claim value_of_digits(digits, 10) == 0
+}
+
+pub proof fn zeros_around(digits: [u8], start: Int, end: Int) {
+  require 0 <= start <= end <= digits.size
+  require every at, digit in digits { start <= at < end or digit == '0' }
+  claim value_of_digits(digits, 10)
+    == value_of_digits(digits[start..end], 10) * ten_to(digits.size - end)
+
+  zeros_are_nothing(digits[..start])
+  zeros_are_nothing(digits[end..])
+  joined_digits(digits[..start], digits[start..end])
+  joined_digits(digits[..end], digits[end..])
+  prove digits[..start] + digits[start..end] == digits[..end]
+  prove digits[..end] + digits[end..] == digits
 }
 
 // The value of some digits, once zeros have been added at the end to fill the width.

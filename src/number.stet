@@ -1,7 +1,7 @@
 // Exact decimal numbers, as people spell them in the names of folders.
 part proofs/number
 
-import ./exact { Value }
+import ./exact { Spelling, Value }
 
 const decimal_digits = ascii_set("0123456789")
 
@@ -18,13 +18,50 @@ pub type Number { is_negative: Bool, digits: Text, scale: Int }
     @digits[0] != '0' and @digits[@digits.size - 1] != '0'
   }
 
-pub spec fn Number.value(self) -> Value {
-  units = value_of_digits(@digits, 10)
-  Value { units: if @is_negative { -units } else { units }, exponent: @scale - @digits.size }
+pub spec fn Number.value(self) -> Value { value_of(@is_negative, @digits, @scale) }
+
+spec fn value_of(is_negative: Bool, digits: [u8], scale: Int) -> Value {
+  units = value_of_digits(digits, 10)
+  Value { units: if is_negative { -units } else { units }, exponent: scale - digits.size }
+}
+
+pub spec fn is_readable(spelling: Spelling, text: [u8]) -> Bool {
+  spelling.spells(text) and spelling.exponent.size <= 3
+}
+
+// Different spellings of one value are one Number, and different values never are.
+pub proof fn one_number_for_each_value(a: Str, b: Str, first: Spelling, second: Spelling) {
+  require is_readable(first, a) and is_readable(second, b)
+  claim (Number.read(a) == Number.read(b)) == first.value().equals(second.value())
+
+  if Number.read(a) is some(one) and Number.read(b) is some(two) {
+    compares_by_value(one, two)
+    common = min(
+      min(one.value().exponent, two.value().exponent),
+      min(first.value().exponent, second.value().exponent),
+    )
+    exact.compare_in_units(one.value(), first.value(), common)
+    exact.compare_in_units(two.value(), second.value(), common)
+    exact.compare_in_units(one.value(), two.value(), common)
+    exact.compare_in_units(first.value(), second.value(), common)
+  }
 }
 
 // Reads a whole text such as 20, 020.50, +20, -.5, 2e1, or 20p5 for 20.5.
 pub fn Number.read(text: Str) -> Number? {
+  claim every spelling: Spelling {
+    if is_readable(spelling, text) {
+      result is some(number) and number.value().equals(spelling.value())
+    }
+  } by {
+    parts_are_found(spelling, text)
+  }
+
+  claim if result is not none {
+    any spelling: Spelling { is_readable(spelling, text) }
+  }
+
+  proof ends_with_a_spelling(text)
   if end_of_number(text, 0) != text.size { return none }
   start = if text[0] is '+' | '-' { 1 } else { 0 }
   point = text.skip(start, decimal_digits)
@@ -38,10 +75,13 @@ pub fn Number.read(text: Str) -> Number? {
 // Makes a Number from digits that may start or end with zeros.
 fn Number.of(is_negative: Bool, digits: Str, scale: Int) -> Number {
   proved require exact.are_digits(digits)
+  claim result.value().equals(value_of(is_negative, digits, scale))
 
   start = digits.skip(0, "0")
-  if start == digits.size { return Number { is_negative: false, digits: "", scale: 0 } }
-  Number { is_negative, digits: digits[start..].trim_end_chars("0"), scale: scale - start }
+  significant = digits[start..].trim_end_chars("0")
+  proof exact.zeros_around(digits, start, start + significant.size)
+  if significant.is_empty() { return Number { is_negative: false, digits: "", scale: 0 } }
+  Number { is_negative, digits: significant, scale: scale - start }
 }
 
 // Returns where the longest number that starts at `start` ends, or none if none starts there.

@@ -43,3 +43,51 @@ pub proof fn compares_by_value(a: Number, b: Number) {
     nearer_zero_is_smaller(b, a)
   }
 }
+
+// Splits a text where `Number.read` does.
+spec fn parts_of(text: [u8]) -> Spelling {
+  start = if text.get(0) is some('+' | '-') { 1 } else { 0 }
+  point = text.skip(start, decimal_digits)
+  fraction = if text.get(point) is some('.' | 'p' | 'P') { point + 1 } else { point }
+  end = text.skip(fraction, decimal_digits)
+  sign = min(end + 1, text.size)
+  exponent = if text.get(sign) is some('+' | '-') { sign + 1 } else { sign }
+  Spelling {
+    sign: text[..start],
+    whole: text[start..point],
+    point: text[point..fraction],
+    fraction: text[fraction..end],
+    e: text[end..sign],
+    exponent_sign: text[sign..exponent],
+    exponent: text[exponent..],
+  }
+}
+
+// There's only one way to split a number into its parts.
+proof fn parts_are_found(spelling: Spelling, text: [u8]) {
+  require spelling.spells(text)
+  claim parts_of(text) == spelling
+
+  start = spelling.sign.size
+  point = start + spelling.whole.size
+  fraction = point + spelling.point.size
+  end = fraction + spelling.fraction.size
+  sign = end + spelling.e.size
+  exponent = sign + spelling.exponent_sign.size
+  prove text[..start] == spelling.sign
+  prove text[start..point] == spelling.whole
+  prove text[point..fraction] == spelling.point
+  prove text[fraction..end] == spelling.fraction
+  prove text[end..sign] == spelling.e
+  prove text[sign..exponent] == spelling.exponent_sign
+  prove text[exponent..] == spelling.exponent
+  prove (text.get(0) is some('+' | '-')) == (start == 1)
+  prove text.skip(start, decimal_digits) == point
+  prove (text.get(point) is some('.' | 'p' | 'P')) == (fraction > point)
+  prove text.skip(fraction, decimal_digits) == end
+  prove (text.get(sign) is some('+' | '-')) == (exponent > sign)
+}
+
+proof fn ends_with_a_spelling(text: Str) {
+  claim (end_of_number(text, 0) == text.size) == is_readable(parts_of(text), text)
+}
