@@ -132,6 +132,13 @@ fn Number.sign(self) -> Int {
 
 // Returns the usual spelling, which has an exponent only if the number is very large or small.
 pub fn Number.text(self) -> Text {
+  claim any spelling: Spelling {
+    spelling.spells(result) and spelling.value().equals(@value())
+  } by {
+    usual_spelling_is_right(self)
+    prove @usual_spelling().spells(result)
+  }
+
   if @digits.is_empty() { return "0" }
   sign = if @is_negative { "-" } else { "" }
   if @scale < -3 or @scale > 15 {

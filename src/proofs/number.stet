@@ -91,3 +91,49 @@ proof fn parts_are_found(spelling: Spelling, text: [u8]) {
 proof fn ends_with_a_spelling(text: Str) {
   claim (end_of_number(text, 0) == text.size) == is_readable(parts_of(text), text)
 }
+
+// The parts of what `Number.text` writes.
+spec fn Number.usual_spelling(self) -> Spelling {
+  digits = @digits.bytes
+  zero = Spelling {
+    sign: if @is_negative { ['-'] } else { [] },
+    whole: ['0'],
+    point: [],
+    fraction: [],
+    e: [],
+    exponent_sign: [],
+    exponent: [],
+  }
+
+  if digits.size == 0 {
+    zero
+  } else if @scale < -3 or @scale > 15 {
+    Spelling {
+      ..zero,
+      whole: digits[..1],
+      point: if digits.size > 1 { ['.'] } else { [] },
+      fraction: digits[1..],
+      e: ['e'],
+      exponent_sign: if @scale < 1 { ['-'] } else { [] },
+      exponent: decimal(max(@scale - 1, 1 - @scale)),
+    }
+  } else if @scale <= 0 {
+    Spelling { ..zero, point: ['.'], fraction: repeated_byte('0', -@scale) + digits }
+  } else if @scale >= digits.size {
+    Spelling { ..zero, whole: digits + repeated_byte('0', @scale - digits.size) }
+  } else {
+    Spelling { ..zero, whole: digits[..@scale], point: ['.'], fraction: digits[@scale..] }
+  }
+}
+
+proof fn usual_spelling_is_right(number: Number) {
+  claim number.usual_spelling().is_valid()
+  claim number.usual_spelling().value().equals(number.value())
+
+  spelling = number.usual_spelling()
+  digits = spelling.whole + spelling.fraction
+  start = if -3 <= number.scale <= 0 { 1 - number.scale } else { 0 }
+  prove digits[start..start + number.digits.size] == number.digits.bytes
+  exact.zeros_around(digits, start, start + number.digits.size)
+  decimal_back(max(number.scale - 1, 1 - number.scale))
+}
