@@ -1,4 +1,6 @@
 // The form of the runs' names, such as V{voltage}_pw{pulse}_d{nozzle}.
+part proofs/pattern
+
 import ./number { Number }
 
 pub type Part = literal(Text) | setting(name: Text) | anything
@@ -43,6 +45,8 @@ pub fn Pattern.parse(text: Str) -> Pattern {
 }
 
 pub fn Pattern.setting_names(self) -> List<Text> {
+  claim result.size == @parts.count(part => part is :setting(_))
+
   var names = List<Text>()
   for part in @parts {
     if part is :setting(name) { names.push(name) }
@@ -72,8 +76,28 @@ pub fn Pattern.fill(self, spellings: [Text], anything: Str = "") -> Text {
   name
 }
 
+// Whether the name is these parts in order, with the readings' spellings for the settings.
+pub spec fn makes_name(parts: [Part], readings: [Reading], name: [u8]) -> Bool {
+  decreases parts.size
+  claim if result { readings.size == parts.count(part => part is :setting(_)) }
+
+  first = parts.first() else return name.size == 0 and readings.size == 0
+  match first {
+    :literal(text) => name.starts_with(text) and makes_name(parts[1..], readings, name[text.size..])
+    :setting(_) => readings.first() is some(reading)
+      and name.starts_with(reading.spelling)
+      and makes_name(parts[1..], readings[1..], name[reading.spelling.size..])
+    :anything => any skipped in 0..=name.size { makes_name(parts[1..], readings, name[skipped..]) }
+  }
+}
+
 // Returns the value of each setting, or none if the name doesn't fit.
 pub fn Pattern.read(self, name: Str) -> List<Reading>? {
+  claim if result is some(found) {
+    makes_name(@parts, found, name)
+      and every each in found { Number.read(each.spelling) == each.value }
+  }
+
   var tried = Set<(Size, Size)>()
   read_parts(@parts, name, edit tried)
 }
@@ -97,27 +121,49 @@ pub fn Pattern.read_within(self, name: Str) -> List<Reading> {
 type Tried = Set<(Size, Size)>
 
 fn read_parts(parts: [Part], name: Str, edit tried: Tried) -> List<Reading>? {
+  claim if result is some(found) {
+    makes_name(parts, found, name)
+      and every each in found { Number.read(each.spelling) == each.value }
+  }
+
   var readings = List<Reading>(), rest = name
   for at, part in parts {
+    invariant every each in readings { Number.read(each.spelling) == each.value }
+    invariant is_read_up_to(parts, name, readings, parts[at..], rest)
+
     match part {
       :literal(text) => rest = try rest.strip_prefix(text)
       :setting(_) => {
         end = try number.end_of_number(rest, 0, p_is_point: not starts_with_p(parts[at + 1..]))
         value = Number.read(rest[..end]) else panic("a number ends there")
-        readings.push(Reading { value, spelling: rest[..end] })
+        reading = Reading { value, spelling: rest[..end] }
+        proof setting_is_read(parts, name, readings, parts[at..], rest, reading)
+        readings.push(reading)
         rest = rest[end..]
       }
-      :anything => return readings + try read_after_skipping(parts[at + 1..], rest, edit tried)
+      :anything => {
+        later = try read_after_skipping(parts[at + 1..], rest, edit tried)
+        proof rest_is_read(parts, name, readings, parts[at..], rest, Readings { items: later })
+        return readings + later
+      }
     }
   }
 
+  proof rest_is_read(parts, name, readings, [], rest, Readings { items: [] })
   if rest.is_empty() { readings } else { none }
 }
 
 // Skips as little of the name as it can.
 fn read_after_skipping(parts: [Part], name: Str, edit tried: Tried) -> List<Reading>? {
+  claim if result is some(found) {
+    (any skipped in 0..=name.size { makes_name(parts, found, name.bytes[skipped..]) })
+      and every each in found { Number.read(each.spelling) == each.value }
+  }
+
   var rest = name
   while not tried.has((parts.size, rest.size)) {
+    invariant rest.size <= name.size and rest.bytes == name.bytes[name.size - rest.size..]
+
     tried.add((parts.size, rest.size))
     if read_parts(parts, rest, edit tried) is some(readings) { return readings }
     (_, char_size) = try rest.bytes.decode_char(0)
