@@ -1,4 +1,6 @@
 // The intended grid of settings: every combination of the values that the names give.
+part proofs/grid
+
 import ./naming
 import ./number { Number }
 import ./pattern { Pattern, Reading }
@@ -7,6 +9,16 @@ import ./regions { AxisSize }
 // A setting and its values, in rising order, each with its commonest spelling.
 pub data Axis { name: Text, values: List<Reading> }
 
+pub spec fn are_rising(values: [Reading]) -> Bool {
+  every at in 0..values.size {
+    every earlier in 0..at { values[earlier].value.is_below(values[at].value) }
+  }
+}
+
+pub spec fn has_value(readings: [Reading], value: Number) -> Bool {
+  any each in readings { each.value == value }
+}
+
 pub type Grid {
   pub readonly pattern: Pattern,
   pub readonly axes: List<Axis>,
@@ -14,6 +26,22 @@ pub type Grid {
   pub readonly cell_count: Size,
 }
   claim @cell_count == regions.volume(@sizes)
+  claim @axes.size == @sizes.size
+  claim @axes.size == @pattern.parts.count(part => part is :setting(_))
+  claim every at, axis in @axes { axis.values.size == @sizes[at] and are_rising(axis.values) }
+
+// Whether the cell is the run that has these values, however they're spelled.
+pub spec fn Grid.is_cell_for(self, cell: Int, run: [Reading]) -> Bool {
+  0 <= cell < @cell_count
+    and run.size == @axes.size
+    and every at, position in regions.point_of(@sizes, cell) {
+      @axes[at].values[position].value == run[at].value
+    }
+}
+
+pub spec fn Grid.has_run(self, run: [Reading]) -> Bool {
+  run.size == @axes.size and every at, axis in @axes { has_value(axis.values, run[at].value) }
+}
 
 // A value that was meant to be tried, though no folder may have it.
 pub data Extra { setting: Text, reading: Reading }
@@ -40,24 +68,43 @@ pub fn Grid.of(pattern: Pattern, names: [Text], extras: [Extra], max_cells: Size
 }
 
 fn distinct_values(readings: [Reading]) -> List<Reading> {
+  claim are_rising(result)
+  claim every each in readings { has_value(result, each.value) }
+  claim every each in result { readings.has(each) }
+
   var counts = Map<Reading, Int>()
   for reading in readings { counts.increment(reading) }
 
   var values = counts.entry_list().sorted_by(entry => -entry.value).map(entry => entry.key)
+  prove every each in values { readings.has(each) }
+  prove every each in readings { values.has(each) }
   values.sort_with((a, b) => a.value.is_below(b.value))
+  proof without_repeats(values)
   values.dedup_by(reading => reading.value)
   values
 }
 
 fn Axis.position_of(self, value: Number) -> Size? {
+  proved require are_rising(@values)
+  claim (result is not none) == has_value(@values, value)
+  claim if result is some(at) { at < @values.size and @values[at].value == value }
+
   position = @values.partition_point(each => each.value.is_below(value))
   if @values.get(position)?.value == value { position } else { none }
 }
 
 // Returns the cell that a folder is a run of, or none if its name doesn't fit the grid.
 pub fn Grid.cell_of(self, name: Str) -> Int? {
+  claim (result is not none) == (@pattern.read(name) is some(run) and @has_run(run))
+  claim if result is some(cell) { @pattern.read(name) is some(run) and @is_cell_for(cell, run) }
+
+  readings = try @pattern.read(name)
   var positions = List<Int>()
-  for at, reading in try @pattern.read(name) {
+  for at, reading in readings {
+    invariant positions.size == at and every axis, position in positions {
+      0 <= position < @sizes[axis] and @axes[axis].values[position].value == readings[axis].value
+    }
+
     positions.push(try @axes[at].position_of(reading.value))
   }
 
@@ -92,6 +139,8 @@ pub fn Grid.cells_suggested_by(self, name: Str) -> List<Int> {
 
 // Returns each setting's value in a cell.
 pub fn Grid.values_of(self, cell: Int) -> List<Reading> {
+  claim if 0 <= cell < @cell_count { @is_cell_for(cell, result) }
+
   positions = regions.positions_of(@sizes, cell)
   List.filled_by(@axes.size, at => @axes[at].values[positions[at]])
 }

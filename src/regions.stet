@@ -52,9 +52,21 @@ pub fn count_cells(sizes: [AxisSize], limit: Size) -> Size? {
   if count <= limit { count } else { none }
 }
 
-// Returns the cell's position on each axis.
-pub fn positions_of(sizes: [AxisSize], cell: Int) -> List<Int> {
+// The cell's position on each axis.
+pub spec fn point_of(sizes: [AxisSize], cell: Int) -> List<Int> {
   claim result.size == sizes.size
+  claim if cell >= 0 { is_in_grid(sizes, result) }
+
+  size = sizes.last() else return []
+  point_of(sizes[..sizes.size - 1], cell / size) + [cell % size]
+}
+
+pub spec fn is_in_grid(sizes: [AxisSize], point: [Int]) -> Bool {
+  point.size == sizes.size and every axis, position in point { 0 <= position < sizes[axis] }
+}
+
+pub fn positions_of(sizes: [AxisSize], cell: Int) -> List<Int> {
+  claim result == point_of(sizes, cell)
 
   size = sizes.last() else return []
   positions_of(sizes[..sizes.size - 1], cell / size) + [cell % size]
@@ -63,13 +75,27 @@ pub fn positions_of(sizes: [AxisSize], cell: Int) -> List<Int> {
 // A region contains a cell just when each span has the cell's position, which is what's printed.
 pub proof fn contains_by_positions(sizes: [AxisSize], region: [Span], cell: Int) {
   require region.size == sizes.size and 0 <= cell < volume(sizes)
-  claim contains(sizes, region, cell) == every axis, position in positions_of(sizes, cell) {
+  claim contains(sizes, region, cell) == every axis, position in point_of(sizes, cell) {
     region[axis].first <= position <= region[axis].last
   }
 
   last = sizes.size - 1
   if last >= 0 {
     contains_by_positions(sizes[..last], region[..last], cell / sizes[last])
+  }
+}
+
+pub proof fn one_cell_for_each_point(sizes: [AxisSize], a: Int, b: Int) {
+  require 0 <= a < volume(sizes) and 0 <= b < volume(sizes)
+  require point_of(sizes, a) == point_of(sizes, b)
+  claim a == b
+
+  last = sizes.size - 1
+  if last >= 0 {
+    prove point_of(sizes, a)[..last] == point_of(sizes[..last], a / sizes[last])
+    prove point_of(sizes, b)[..last] == point_of(sizes[..last], b / sizes[last])
+    prove point_of(sizes, a)[last] == a % sizes[last]
+    one_cell_for_each_point(sizes[..last], a / sizes[last], b / sizes[last])
   }
 }
 
@@ -85,8 +111,19 @@ fn region_at(sizes: [AxisSize], cell: Int) -> Region {
 
 // Returns the cell at these positions.
 pub fn cell_at(sizes: [AxisSize], positions: [Int]) -> Int {
+  proved require is_in_grid(sizes, positions)
+  claim 0 <= result < volume(sizes) and point_of(sizes, result) == positions
+
   var cell = 0
-  for axis, size in sizes { cell = cell * size + positions[axis] }
+  for axis, size in sizes {
+    invariant 0 <= cell < volume(sizes[..axis])
+    invariant point_of(sizes[..axis], cell) == positions[..axis]
+
+    prove (cell * size + positions[axis]) / size == cell
+    prove (cell * size + positions[axis]) % size == positions[axis]
+    cell = cell * size + positions[axis]
+  }
+
   cell
 }
 
