@@ -46,25 +46,79 @@ pub spec fn Grid.has_run(self, run: [Reading]) -> Bool {
 // A value that was meant to be tried, though no folder may have it.
 pub data Extra { setting: Text, reading: Reading }
 
+pub spec fn has_extras(axis: Axis, extras: [Extra]) -> Bool {
+  every extra in extras {
+    if extra.setting == axis.name { has_value(axis.values, extra.reading.value) }
+  }
+}
+
 pub type Problem = nothing_fits | unknown_setting(Text) | too_large(axes: List<Axis>)
 
 pub fn Grid.of(pattern: Pattern, names: [Text], extras: [Extra], max_cells: Size) -> Grid {
+  claim if succeeds {
+    result.pattern == pattern and result.axes.map(axis => axis.name) == pattern.setting_names()
+  }
+
+  // The axes have each value that a name or the user gave, and no others.
+  claim if succeeds {
+    every name in names {
+      if pattern.read(name) is some(run) { result.has_run(run) }
+    }
+  }
+
+  claim if succeeds {
+    every axis in result.axes { has_extras(axis, extras) }
+  }
+
+  claim if succeeds {
+    every at, axis in result.axes {
+      every reading in axis.values {
+        (any extra in extras { extra.setting == axis.name and extra.reading == reading })
+          or any name in names { pattern.read(name) is some(run) and run[at] == reading }
+      }
+    }
+  }
+
   setting_names = pattern.setting_names()
   runs = names.filter_map(name => pattern.read(name))
+  prove every run in runs { run.size == setting_names.size }
+  prove every run in runs {
+    any name in names { pattern.read(name) == run }
+  }
+
+  prove every name in names {
+    if pattern.read(name) is some(run) { runs.has(run) }
+  }
+
   if runs.is_empty() { fail Problem.nothing_fits }
   for extra in extras {
     if not setting_names.has(extra.setting) { fail Problem.unknown_setting(extra.setting) }
   }
 
-  var axes = List<Axis>()
-  for at, name in setting_names {
-    added = extras.filter(extra => extra.setting == name).map(extra => extra.reading)
-    axes.push(Axis { name, values: distinct_values(runs.map(run => run[at]) + added) })
-  }
-
+  axes = List.filled_by(setting_names.size, at => Axis.of(setting_names[at], at, runs, extras))
   sizes = axes.map(axis => AxisSize(axis.values.size))
   cell_count = regions.count_cells(sizes, max_cells) else fail Problem.too_large(axes)
   Grid { pattern, axes, sizes, cell_count }
+}
+
+// `at` is the setting's place in each run.
+fn Axis.of(name: Str, at: Size, runs: [List<Reading>], extras: [Extra]) -> Axis {
+  proved require every run in runs { at < run.size }
+  claim result.name == name and are_rising(result.values) and has_extras(result, extras)
+  claim every run in runs { has_value(result.values, run[at].value) }
+  claim every reading in result.values {
+    (any extra in extras { extra.setting == name and extra.reading == reading })
+      or any run in runs { run[at] == reading }
+  }
+
+  added = extras.filter(extra => extra.setting == name).map(extra => extra.reading)
+  readings = runs.map(run => run[at]) + added
+  prove every run in runs { readings.has(run[at]) }
+  prove every extra in extras {
+    if extra.setting == name { readings.has(extra.reading) }
+  }
+
+  Axis { name, values: distinct_values(readings) }
 }
 
 fn distinct_values(readings: [Reading]) -> List<Reading> {
