@@ -174,21 +174,36 @@ fn Grid.magnitudes_in(self, name: Str) -> List<Number> {
 // Returns the cells that a name which doesn't fit, such as V20_d25_retry, might be a run of. Those
 // are the ones that have all their varying values somewhere in the name.
 pub fn Grid.cells_suggested_by(self, name: Str) -> List<Int> {
-  magnitudes = @magnitudes_in(name)
-  if magnitudes.is_empty() { return [] }
-  var cells: List<Int> = [0]
-  for axis in @axes {
-    var positions = List<Int>()
-    for position, each in axis.values {
-      if axis.values.size == 1 or magnitudes.has(each.value.magnitude()) {
-        positions.push(position)
-      }
-    }
-
-    cells = cells.flat_map(row => positions.map(position => row * axis.values.size + position))
+  claim every cell: Int {
+    result.has(cell) == @is_suggested(cell, @magnitudes_in(name))
   }
 
-  cells
+  magnitudes = @magnitudes_in(name)
+  if magnitudes.is_empty() { return [] }
+  regions.cells_among(@sizes, @axes.map(axis => axis.positions_suggested_by(magnitudes)))
+}
+
+spec fn Grid.is_suggested(self, cell: Int, magnitudes: [Number]) -> Bool {
+  magnitudes.size > 0
+    and 0 <= cell < @cell_count
+    and every at, position in regions.point_of(@sizes, cell) {
+      @sizes[at] == 1 or magnitudes.has(@axes[at].values[position].value.magnitude())
+    }
+}
+
+fn Axis.positions_suggested_by(self, magnitudes: [Number]) -> List<Int> {
+  claim every at: Int {
+    result.has(at)
+      == (@values.get(at) is some(each)
+        and (@values.size == 1 or magnitudes.has(each.value.magnitude())))
+  }
+
+  var positions = List<Int>()
+  for position, each in @values {
+    if @values.size == 1 or magnitudes.has(each.value.magnitude()) { positions.push(position) }
+  }
+
+  positions
 }
 
 // Returns each setting's value in a cell.

@@ -153,7 +153,11 @@ pub fn Number.text(self) -> Text {
   }
 }
 
-pub fn Number.magnitude(self) -> Number { Number { ..self, is_negative: false } }
+pub fn Number.magnitude(self) -> Number {
+  claim result.value() == Value { ..@value(), units: max(@value().units, -@value().units) }
+
+  Number { ..self, is_negative: false }
+}
 
 // Returns how many decimal places the number needs. That's negative for 200, which needs no tens.
 pub fn Number.places(self) -> Int { @digits.size - @scale }

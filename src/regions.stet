@@ -127,6 +127,59 @@ pub fn cell_at(sizes: [AxisSize], positions: [Int]) -> Int {
   cell
 }
 
+// Returns the cells that have one of the chosen positions on each axis.
+pub fn cells_among(sizes: [AxisSize], chosen: [List<Int>]) -> List<Int> {
+  proved require chosen.size == sizes.size
+  proved require every axis, size in sizes {
+    every position in chosen[axis] { 0 <= position < size }
+  }
+
+  claim every cell: Int { result.has(cell) == is_among(sizes, chosen, cell) } by {
+    among_by_rows(sizes, chosen, cell)
+  }
+
+  size = sizes.last() else return [0]
+  axis = sizes.size - 1
+  rows = cells_among(sizes[..axis], chosen[..axis])
+  var cells = List<Int>()
+  for at, row in rows {
+    invariant every cell: Int {
+      cells.has(cell)
+        == (cell >= 0 and rows[..at].has(cell / size) and chosen[axis].has(cell % size))
+    }
+
+    cells.append(cells_in_row(row, size, chosen[axis]))
+  }
+
+  cells
+}
+
+pub spec fn is_among(sizes: [AxisSize], chosen: [List<Int>], cell: Int) -> Bool {
+  0 <= cell < volume(sizes)
+    and chosen.size == sizes.size
+    and every axis, position in point_of(sizes, cell) { chosen[axis].has(position) }
+}
+
+proof fn among_by_rows(sizes: [AxisSize], chosen: [List<Int>], cell: Int) {
+  require chosen.size == sizes.size
+  claim if sizes.last() is some(size) {
+    axis = sizes.size - 1
+    is_among(sizes, chosen, cell)
+      == (cell >= 0
+        and is_among(sizes[..axis], chosen[..axis], cell / size)
+        and chosen[axis].has(cell % size))
+  }
+}
+
+fn cells_in_row(row: Int, size: AxisSize, positions: [Int]) -> List<Int> {
+  proved require row >= 0 and every position in positions { 0 <= position < size }
+  claim every cell: Int {
+    result.has(cell) == (cell >= 0 and cell / size == row and positions.has(cell % size))
+  }
+
+  positions.map(position => row * size + position)
+}
+
 // Returns the region's cells, in order.
 pub fn cells_of(sizes: [AxisSize], region: [Span]) -> List<Int> {
   proved require fits(sizes, region)
