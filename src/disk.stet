@@ -46,6 +46,14 @@ pub fn observe(
   criteria: Criteria,
   timing: Timing,
 ) -> List<Folder> {
+  claim if succeeds {
+    every at, name in names { result.get(at)?.name == name }
+  }
+
+  claim if succeeds {
+    every folder in result { folder.is_placed_in(grid) }
+  }
+
   top = io.real_path(sweep)
   var folders = names.map(name => Folder.unseen(name, grid)), first_looks = Map<Text, Look>()
   for edit folder in folders {

@@ -100,6 +100,8 @@ fn exit_code(survey: Survey) -> u8 {
   claim (result == 0) == every state in survey.states { state is :done }
   claim (result == 1) == any state in survey.states { state is :missing | :failed }
 
+  // The first run on the list is a hole.
+  prove if survey.rerun.first() is some(cell) { survey.states[cell] is :missing | :failed }
   if not survey.rerun.is_empty() {
     1
   } else if survey.states.all(state => state is :done) {

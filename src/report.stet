@@ -59,6 +59,8 @@ fn tally(states: [State]) -> Text {
 
 // The largest regions come first.
 fn region_lines(survey: Survey) -> List<Text> {
+  claim result.size == survey.regions.size
+
   var lines = List<(Int, Text)>()
   for region in survey.regions {
     states = regions.cells_of(survey.grid.sizes, region).map(cell => survey.states[cell])

@@ -2,6 +2,7 @@
 import ./activity { Activity }
 import ./grid { Grid }
 import ./outputs { Criteria, Evidence, Expectation }
+import ./pattern { Reading }
 import ./regions { Region }
 
 // If several folders have the same settings, the state with the highest rank is the run's.
@@ -23,8 +24,19 @@ pub data Folder {
   evidence: Evidence,
 }
 
+// Whether the folder has the cells that its name gives.
+pub spec fn Folder.is_placed_in(self, grid: Grid) -> Bool {
+  if grid.pattern.read(@name) is some(run) and grid.has_run(run) {
+    not @is_stray and @cells is [own] and grid.is_cell_for(own, run)
+  } else {
+    @is_stray and @cells == grid.cells_suggested_by(@name)
+  }
+}
+
 // Until it's been looked at, a folder counts as changing, which keeps it off the rerun list.
 pub fn Folder.unseen(name: Str, grid: Grid) -> Folder {
+  claim result.name == name and result.is_placed_in(grid) and result.activity is :changed
+
   cell = grid.cell_of(name)
   cells: List<Int> = if cell is some(own) { [own] } else { grid.cells_suggested_by(name) }
   Folder { name, is_stray: cell is none, cells, activity: :changed, evidence: Evidence {} }
@@ -68,6 +80,8 @@ pub type Survey {
   pub readonly rerun: List<Int>,
   pub readonly regions: List<Region>,
 }
+  claim every folder in @folders { folder.is_placed_in(@grid) }
+
   // A run that may still be growing is never rerun, whatever its other folders look like.
   claim every folder in @folders {
     if folder.activity is not :quiet {
@@ -109,7 +123,20 @@ pub type Survey {
       == (@states.get(cell) is some(:missing | :failed))
   }
 
+// No run on the list has the values in the name of a folder that may be growing or has finished.
+pub proof fn good_work_is_never_redone(survey: Survey, folder: Folder, run: [Reading], cell: Int) {
+  require survey.folders.has(folder) and survey.grid.pattern.read(folder.name) == run
+  require survey.grid.is_cell_for(cell, run) and survey.rerun.has(cell)
+  claim folder.activity is :quiet
+  claim not survey.criteria.are_met(folder.evidence, survey.expectation.required)
+
+  prove survey.grid.has_run(run)
+
+  grid.one_cell_for_each_run(survey.grid, folder.cells[0], run, cell, run)
+}
+
 pub fn Survey.of(take grid: Grid, take folders: List<Folder>, criteria: Criteria) -> Survey {
+  proved require every folder in folders { folder.is_placed_in(grid) }
   claim identical(result.grid, grid) and identical(result.folders, folders)
   claim identical(result.criteria, criteria)
 

@@ -8,11 +8,10 @@ fn grid_of(text: Str) -> Grid {
 
 type Kind = good | bad | growing | denied | quiet_stray | growing_stray
 
-fn folder(cell: Int, kind: Kind) -> Folder {
+fn folder(grid: Grid, cell: Int, kind: Kind) -> Folder {
+  suffix = if kind is :quiet_stray | :growing_stray { "_retry" } else { "" }
   Folder {
-    name: "{kind.name}{cell}",
-    is_stray: kind is :quiet_stray | :growing_stray,
-    cells: [cell],
+    ..Folder.unseen(grid.folder_name(cell) + suffix, grid),
     activity: match kind {
       :growing | :growing_stray => :changed
       :denied => :unknown("denied")
@@ -23,8 +22,9 @@ fn folder(cell: Int, kind: Kind) -> Folder {
 }
 
 test "a running cell splits a region" {
-  folders = [folder(0, :good), folder(1, :bad), folder(3, :growing)]
-  survey = Survey.of(grid_of("1 2 3 4 5"), folders, Criteria {})
+  grid = grid_of("1 2 3 4 5")
+  folders = [folder(grid, 0, :good), folder(grid, 1, :bad), folder(grid, 3, :growing)]
+  survey = Survey.of(grid, folders, Criteria {})
   expect survey.states == [:done, :failed, :missing, :running, :missing]
   expect survey.rerun == [1, 2, 4]
   expect survey.regions.map(region => region[0])
@@ -32,17 +32,18 @@ test "a running cell splits a region" {
 }
 
 test "runs that are under way don't set the standard for outputs" {
-  var folders = [0, 1, 2].map(cell => folder(cell, :growing)) + [folder(3, :good)]
+  grid = grid_of("1 2 3 4")
+  var folders = [0, 1, 2].map(cell => folder(grid, cell, :growing)) + [folder(grid, 3, :good)]
   for edit each in folders[..3] { each.evidence = Evidence { has_content: true } }
   folders[3].evidence.outputs.add("drop.csv")
-  expect Survey.of(grid_of("1 2 3 4"), folders, Criteria {}).expectation.required == ["drop.csv"]
+  expect Survey.of(grid, folders, Criteria {}).expectation.required == ["drop.csv"]
 }
 
 type Cell = Int where 0 <= it < 4
 
 test "a cell is rerun if its folders are all bad or mere strays" (found: List<(Cell, Kind)>) {
-  survey =
-    Survey.of(grid_of("1_1 2_2"), found.map(((cell, kind)) => folder(cell, kind)), Criteria {})
+  grid = grid_of("1_3 2_4")
+  survey = Survey.of(grid, found.map(((cell, kind)) => folder(grid, cell, kind)), Criteria {})
   expect survey.rerun == [0, 1, 2, 3].filter(cell => {
     found.all(((at, kind)) => at != cell or kind is :bad | :quiet_stray)
   })
