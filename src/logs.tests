@@ -17,3 +17,28 @@ test "a program isn't a log, but a log that a crash left NULs in is" {
   expect search("\u{7f}ELF\u{2}\u{1}\u{1}\0\0\0 nan\n", size) == ""
   expect search("step 1, step 2, step 3\0\0\0nan", size) == "nan"
 }
+
+test "only a NUL in the first 16 bytes marks a program" {
+  (at, size) = (each(0..20), each(1, 5, 100))
+  expect search("{" ".repeat(at)}\0 nan", size) == if at < 16 { "" } else { "nan" }
+}
+
+table Piece  | text: Str {
+  word       | "nan"
+  start      | "Na"
+  end        | "N"
+  digit      | "2"
+  underscore | "_"
+  space      | " "
+  newline    | "\n"
+}
+
+type ChunkSize = Int where 1 <= it <= 20
+
+test "a search agrees with splitting the whole log into words" (
+  pieces: List<Piece>,
+  size: ChunkSize,
+) {
+  log = pieces.map(piece => piece.text).join("")
+  expect (search(log, size) == "nan") == log.lower_ascii().words().has("nan")
+}

@@ -41,6 +41,14 @@ test "missing and failed runs are listed" with scenarios {
   })
 }
 
+test "a run that failed twice is listed once, by its first folder that fits" with scenarios {
+  with_sweep("V020_d1_old", () => {
+    finish("V20.0_d1", log: "nan\n")
+    finish("V20_d1", log: "killed\n")
+    expect list("--settle 0s").stdout == "{header}20,1,failed,V20.0_d1,solver.log says 'nan'\n"
+  })
+}
+
 test "the report describes the holes as regions" with scenarios {
   with_sweep("", () => {
     for voltage in ["20", "30.0", "40"] {

@@ -58,3 +58,15 @@ test "which files are logs" {
   expect Criteria {}.is_log(each("solver.log", "slurm-12.out", "logs/log.interFoam", "log"))
   expect not Criteria {}.is_log(each("drop.csv", "logo.png", "analog"))
 }
+
+test "an output that under half of the runs have isn't needed" {
+  runs = [evidence("a b"), evidence("a b"), evidence("a"), evidence("a"), evidence("a")]
+  expect Criteria {}.expectation(runs) == Expectation { required: ["a"], rare: ["b"] }
+}
+
+test "a hidden file is no output, unless the user asks for it" {
+  file = each(".done", "out/.done")
+  expect Criteria {}.failure(evidence(file), []) == "it has no output"
+  criteria = Criteria { expected: [".done"] }
+  expect criteria.failure(evidence(file, criteria), criteria.expected) is none
+}

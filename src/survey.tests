@@ -39,6 +39,13 @@ test "runs that are under way don't set the standard for outputs" {
   expect Survey.of(grid, folders, Criteria {}).expectation.required == ["drop.csv"]
 }
 
+test "strays don't set the standard for outputs" {
+  grid = grid_of("1 2")
+  var folders = [folder(grid, 0, :good), folder(grid, 1, :quiet_stray)]
+  folders[1].evidence.outputs.add("plot.png")
+  expect Survey.of(grid, folders, Criteria {}).states == [:done, :missing]
+}
+
 type Cell = Int where 0 <= it < 4
 
 test "a cell is rerun if its folders are all bad or mere strays" (found: List<(Cell, Kind)>) {
