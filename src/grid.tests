@@ -54,7 +54,8 @@ test "a name that doesn't fit can leave out a setting that never varies" {
 
 test "a run's name suggests that run, whatever is added before or after it" {
   pattern = Pattern.parse(each(`V={V}_d={d}`, `v{v}p{p}`, `V.{V}_d.{d}`, `{V}V_{d}µm`, `{V}-{d}`))
-  names = ["20", "-30", "12.5", "5", "3p5", "4e-6"].map(value => pattern.fill([value, value]))
+  names =
+    ["20", "-30", "12.5", "5", "3p5", "-7p5", "4e-6"].map(value => pattern.fill([value, value]))
   grid = Grid.of(pattern, names, [], 100)
   for (before, after) in [("", "_retry"), (".", ".tmp"), ("new-", ""), ("é.", " (copy)")] {
     for cell in 0..grid.cell_count {

@@ -34,6 +34,20 @@ test "a p is a decimal point, unless the settings are run together" {
   expect inferred("0µ0p0.") == `{µ}µ{µ_2}p{p}`
 }
 
+test "an inferred pattern reads every spelling of a value alike" {
+  form = Pattern.parse(each(`V{V}_d{d}`, `V={V},d={d}`, `drop_V_{V}_d_{d}`, `V{V}-d{d}.sim`))
+  twenties = ["20", "20.0", "020", "+20", "20.", "20p0", "20P0", "2e1", "2.E+01", ".2e2", "200e-1"]
+  for first in twenties {
+    for second in twenties {
+      names = [first, second].map(twenty => form.fill([twenty, "3"]))
+      pattern = infer(names) else panic("they have numbers")
+      for name in names {
+        expect pattern.read(name)?.map(reading => reading.value.text()).join(" ") == "20 3"
+      }
+    }
+  }
+}
+
 test "a name's possible values include both readings of a p" {
   values = magnitudes_in("v=-20w3p5").map(value => value.text())
   expect Set.of(values) == Set.of(["20", "3.5", "3", "5"].map(text => copy text))

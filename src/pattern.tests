@@ -18,6 +18,7 @@ test "the whole name has to fit" {
 test "a p between two settings isn't a decimal point" {
   expect values(`v{v}p{p}n{n}`, "v20p3n25") == "20 3 25"
   expect values(`v{v}p{p}n{n}`, "v20p3p5n25") == "20 3.5 25"
+  expect values(`V{v}P{p}`, "V20P3") == "20 3"
 }
 
 test "a star stands for any text" {
