@@ -24,6 +24,6 @@
 - Inferred outputs ignore the numbers in file names, so any `frame_*.vtk` will do. Hidden files and `*.err` are never inferred.
 - `--expect` and `--log` match a file's name or its path in the run, with `*` and `?`. Words match whole and in any case. A file with a NUL in its first 16 bytes isn't searched.
 - Every log in a folder counts, even one left by an earlier attempt. Clear the folder before a rerun, or narrow `--log`.
-- Links are followed, except those that lead to a folder above them or above the runs. A broken link in place of a run makes it unreadable, and one inside a run is a missing file.
+- Links are followed, except those that lead to a folder above them or above the runs. Such a link, or a broken one, makes a run unreadable if it stands in place of the run, and inside a run is a missing file.
 - A file that's dated in the future counts as just written. `--settle 0s` turns the test of age off altogether.
 - Where an inference looks doubtful, the report says so under "Worth checking". With `--list`, that and the folders that were left alone or don't fit go to standard error.

@@ -108,7 +108,11 @@ fn entries_of(top: Str, run: Str) -> List<Entry> {
     fail io.error(path, if is_broken_link { :not_folder } else { :missing })
   }
 
-  var entries: List<Entry> = [Entry { name: "", place: io.real_path(path), stat }]
+  // A run that's a link upward would be judged by all the other runs' files.
+  place = io.real_path(path)
+  if is_within(top, place) { fail io.error(path, :link) }
+
+  var entries: List<Entry> = [Entry { name: "", place, stat }]
   var entered = Set<(Int, Int)>(), next = 0
   while next < entries.size {
     folder = entries[next]

@@ -146,6 +146,34 @@ test "links that lead upward, in circles or nowhere add nothing to a run" {
   expect activities(folders) == [:quiet, :changed]
 }
 
+test "a run on a scratch disk doesn't take in the sweep, or its neighbors there" {
+  file_details.make_symlink("/here/scratch/run", at: "sweep/V4")
+  file_details.make_symlink("/here/sweep", at: "scratch/run/all")
+  file_details.make_symlink("/here/scratch", at: "scratch/run/up")
+  folders = observe_while(() => {
+    io.append_lines("sweep/V2/solver.log", "more\n")
+    io.save("scratch/other.log", "more\n")
+  })
+
+  expect activities(folders) == [:quiet, :changed, :quiet]
+}
+
+test "a link doesn't lead upward just because its path begins like the sweep's" {
+  io.make_folders("sw")
+  file_details.make_symlink("/here/sw", at: "sweep/V1/results")
+  expect activities(observe_while(() => io.save("sw/drop.csv", "1,2\n"))) == [:changed, :quiet]
+}
+
+test "a link to a file isn't a run" {
+  file_details.make_symlink("/here/sweep/V3.txt", at: "sweep/V3")
+  expect folder_names("sweep") == ["V1", "V2"]
+}
+
+test "a run that's a link upward or to itself is unknown" {
+  file_details.make_symlink(path_to(each("/here/sweep/V4", "/here/sweep", "/here")), at: "sweep/V4")
+  expect activities(observe_while(() => {})) is [:quiet, :quiet, :unknown(_)]
+}
+
 test "a run that can't be examined is unknown, and the rest are still surveyed" {
   file_details.make_symlink("/here/unmounted", at: "sweep/V4")
   file_details.chmod("sweep/V1/out", 0)
