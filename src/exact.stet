@@ -78,17 +78,13 @@ pub proof fn compare_in_units(a: Value, b: Value, exponent: Int) {
   power_of_sum(10, a.exponent - common, common - exponent)
   power_of_sum(10, b.exponent - common, common - exponent)
   prove a.in_units(exponent) == a.in_units(common) * ten_to(common - exponent)
-  prove b.in_units(exponent) == b.in_units(common) * ten_to(common - exponent)
 }
 
 pub proof fn joined_digits(front: [u8], back: [u8]) {
   claim value_of_digits(front + back, 10)
     == value_of_digits(front, 10) * ten_to(back.size) + value_of_digits(back, 10)
 
-  if back.size > 0 {
-    joined_digits(front, back[..back.size - 1])
-    prove (front + back)[..front.size + back.size - 1] == front + back[..back.size - 1]
-  }
+  if back.size > 0 { joined_digits(front, back[..back.size - 1]) }
 }
 
 pub proof fn zeros_are_nothing(digits: [u8]) {
@@ -102,12 +98,9 @@ pub proof fn zeros_around(digits: [u8], start: Int, end: Int) {
   claim value_of_digits(digits, 10)
     == value_of_digits(digits[start..end], 10) * ten_to(digits.size - end)
 
-  zeros_are_nothing(digits[..start])
   zeros_are_nothing(digits[end..])
   joined_digits(digits[..start], digits[start..end])
   joined_digits(digits[..end], digits[end..])
-  prove digits[..start] + digits[start..end] == digits[..end]
-  prove digits[..end] + digits[end..] == digits
 }
 
 // The value of some digits, once zeros have been added at the end to fill the width.
@@ -131,7 +124,6 @@ pub proof fn first_digit_weighs_most(digits: [u8], width: Int) {
     prove digits[..1] + digits[1..] == digits
     prove value_of_digits(digits[..1], 10) == digit_of(digits[0])
     power_of_sum(10, digits.size - 1, width - digits.size)
-    prove digit_of(digits[0]) * ten_to(width - 1) <= 9 * ten_to(width - 1)
   }
 }
 
@@ -144,13 +136,11 @@ pub proof fn fractions_sort_as_text(a: [u8], b: [u8], width: Int) {
 
   first_digit_weighs_most(a, width)
   first_digit_weighs_most(b, width)
-  if a.size == 0 {
-    prove value_of_digits(b, 10) > 0
-  } else if a[0] == b[0] {
+  if a.first() == b[0] {
     fractions_sort_as_text(a[1..], b[1..], width - 1)
-  } else {
+  } else if a.size > 0 {
+    // The rest of `a` is worth less than one step in its first digit.
     first_digit_weighs_most(a[1..], width - 1)
-    first_digit_weighs_most(b[1..], width - 1)
     prove (digit_of(a[0]) + 1) * ten_to(width - 1) <= digit_of(b[0]) * ten_to(width - 1)
   }
 }

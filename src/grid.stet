@@ -86,10 +86,6 @@ pub fn Grid.of(pattern: Pattern, names: [Text], extras: [Extra], max_cells: Size
     any name in names { pattern.read(name) == run }
   }
 
-  prove every name in names {
-    if pattern.read(name) is some(run) { runs.has(run) }
-  }
-
   if runs.is_empty() { fail Problem.nothing_fits }
   for extra in extras {
     if not setting_names.has(extra.setting) { fail Problem.unknown_setting(extra.setting) }
@@ -112,13 +108,7 @@ fn Axis.of(name: Str, at: Size, runs: [List<Reading>], extras: [Extra]) -> Axis 
   }
 
   added = extras.filter(extra => extra.setting == name).map(extra => extra.reading)
-  readings = runs.map(run => run[at]) + added
-  prove every run in runs { readings.has(run[at]) }
-  prove every extra in extras {
-    if extra.setting == name { readings.has(extra.reading) }
-  }
-
-  Axis { name, values: distinct_values(readings) }
+  Axis { name, values: distinct_values(runs.map(run => run[at]) + added) }
 }
 
 fn distinct_values(readings: [Reading]) -> List<Reading> {

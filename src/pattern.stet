@@ -162,8 +162,6 @@ fn read_after_skipping(parts: [Part], name: Str, edit tried: Tried) -> List<Read
 
   var rest = name
   while not tried.has((parts.size, rest.size)) {
-    invariant rest.size <= name.size and rest.bytes == name.bytes[name.size - rest.size..]
-
     tried.add((parts.size, rest.size))
     if read_parts(parts, rest, edit tried) is some(readings) { return readings }
     (_, char_size) = try rest.bytes.decode_char(0)

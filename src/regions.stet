@@ -92,9 +92,6 @@ pub proof fn one_cell_for_each_point(sizes: [AxisSize], a: Int, b: Int) {
 
   last = sizes.size - 1
   if last >= 0 {
-    prove point_of(sizes, a)[..last] == point_of(sizes[..last], a / sizes[last])
-    prove point_of(sizes, b)[..last] == point_of(sizes[..last], b / sizes[last])
-    prove point_of(sizes, a)[last] == a % sizes[last]
     one_cell_for_each_point(sizes[..last], a / sizes[last], b / sizes[last])
   }
 }
@@ -119,8 +116,6 @@ pub fn cell_at(sizes: [AxisSize], positions: [Int]) -> Int {
     invariant 0 <= cell < volume(sizes[..axis])
     invariant point_of(sizes[..axis], cell) == positions[..axis]
 
-    prove (cell * size + positions[axis]) / size == cell
-    prove (cell * size + positions[axis]) % size == positions[axis]
     cell = cell * size + positions[axis]
   }
 
@@ -225,6 +220,7 @@ pub fn cover(sizes: [AxisSize], is_hole: [Bool]) -> List<Region> {
 
   var regions = List<Region>(), is_covered = List.filled(is_hole.size, false)
   for seed in 0..is_hole.size {
+    // The regions so far have only holes, and have every cell that's marked as covered.
     invariant every region in regions { has_only_holes(sizes, is_hole, region) }
     invariant every cell in 0..is_hole.size {
       if is_covered[cell] { is_in_any(sizes, regions, cell) }

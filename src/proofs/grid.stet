@@ -25,10 +25,6 @@ pub proof fn one_cell_for_each_run(
   claim (a == b) == every at in 0..first.size { first[at].value == second[at].value }
 
   if every at in 0..first.size { first[at].value == second[at].value } {
-    prove every at in 0..first.size {
-      regions.point_of(grid.sizes, a)[at] == regions.point_of(grid.sizes, b)[at]
-    }
-
     regions.one_cell_for_each_point(grid.sizes, a, b)
   }
 }

@@ -9,25 +9,13 @@ proof fn nearer_zero_is_smaller(a: Number, b: Number) {
   claim if a.is_nearer_zero(b) { a.unsigned_value().is_below(b.unsigned_value()) }
 
   common = min(a.value().exponent, b.value().exponent)
-  prove a.unsigned_value().in_units(common) == exact.padded(a.digits, a.scale - common)
-  prove b.unsigned_value().in_units(common) == exact.padded(b.digits, b.scale - common)
   if a.scale < b.scale {
     exact.first_digit_weighs_most(a.digits, a.scale - common)
     exact.first_digit_weighs_most(b.digits, b.scale - common)
-    exact.first_digit_weighs_most(b.digits.bytes[1..], b.scale - common - 1)
     power_grows_with_exponent(10, a.scale - common, b.scale - common - 1)
-    prove exact.padded(b.digits, b.scale - common) >= exact.ten_to(b.scale - common - 1)
   } else if a.is_nearer_zero(b) {
     exact.fractions_sort_as_text(a.digits, b.digits, a.scale - common)
   }
-}
-
-proof fn sign_is_right(number: Number, exponent: Int) {
-  claim number.value().in_units(exponent)
-    == number.sign() * number.unsigned_value().in_units(exponent)
-  claim number.digits.size == 0 or number.unsigned_value().in_units(exponent) > 0
-
-  prove number.digits.size == 0 or value_of_digits(number.digits, 10) > 0
 }
 
 // Numbers are equal, and in order, just when their values are.
@@ -35,9 +23,6 @@ pub proof fn compares_by_value(a: Number, b: Number) {
   claim (a == b) == a.value().equals(b.value())
   claim a.is_below(b) == a.value().is_below(b.value())
 
-  common = min(a.value().exponent, b.value().exponent)
-  sign_is_right(a, common)
-  sign_is_right(b, common)
   if a.digits.size > 0 and b.digits.size > 0 {
     nearer_zero_is_smaller(a, b)
     nearer_zero_is_smaller(b, a)
@@ -74,18 +59,8 @@ proof fn parts_are_found(spelling: Spelling, text: [u8]) {
   end = fraction + spelling.fraction.size
   sign = end + spelling.e.size
   exponent = sign + spelling.exponent_sign.size
-  prove text[..start] == spelling.sign
-  prove text[start..point] == spelling.whole
-  prove text[point..fraction] == spelling.point
-  prove text[fraction..end] == spelling.fraction
-  prove text[end..sign] == spelling.e
-  prove text[sign..exponent] == spelling.exponent_sign
   prove text[exponent..] == spelling.exponent
-  prove (text.get(0) is some('+' | '-')) == (start == 1)
   prove text.skip(start, decimal_digits) == point
-  prove (text.get(point) is some('.' | 'p' | 'P')) == (fraction > point)
-  prove text.skip(fraction, decimal_digits) == end
-  prove (text.get(sign) is some('+' | '-')) == (exponent > sign)
 }
 
 proof fn ends_with_a_spelling(text: Str) {
