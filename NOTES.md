@@ -19,7 +19,7 @@
 - A folder whose name doesn't fit the pattern is listed, and never makes a run done or failed. But while it's growing or unreadable, it keeps off the rerun list each run whose values are all in its name, as `V20_d25_retry` does. Signs are ignored there, and a `.` or a `p` that could be read two ways counts both ways.
 - The grid comes from the folders that are there at the start. One that appears or goes during the survey counts as running.
 - Values are exact decimals, so 0.3 and 0.30000000000000004 differ. Units aren't converted, a comma isn't a decimal point, and an exponent has at most three digits.
-- In an inferred pattern, the dash in `V-20` is a separator, unless other names have none there. The `p` in `3p5` is a decimal point, unless settings are run together, as in `v20p3n25`.
+- In an inferred pattern, the dash in `V-20` is a separator, unless other names have none there. The dot in `V.20` is a decimal point. The `p` in `3p5` is a decimal point, unless settings are run together, as in `v20p3n25`.
 - A missing run's folder is named with each value's commonest spelling, and nothing in place of a `*`.
 - Inferred outputs ignore the numbers in file names, so any `frame_*.vtk` will do. Hidden files and `*.err` are never inferred.
 - `--expect` and `--log` match a file's name or its path in the run, with `*` and `?`. Words match whole and in any case. A file with a NUL in its first 16 bytes isn't searched.

@@ -54,14 +54,20 @@ holes sweep --expect drop.csv --success End --list
 A run that can't be examined is **unreadable**, and isn't rerun, since it may be growing.
 
 ## What's proved, and what's tested
-Proved, for every survey that finishes:
-- A folder only counts as stopped if two looks at it agree, no writer was found, and the settling time has passed.
-- No run is on the rerun list if one of its folders doesn't count as stopped.
-- The list has each run with no folder, or only folders that were judged to have failed, once, and no others.
-- Each region has only missing or failed runs, and together the regions have them all.
+The proofs cover every survey that finishes. That it does finish, and isn't refused without cause, is only tested.
+
+**Values.** Proved: two spellings are one value just when they're exactly equal as decimals. Values are ordered by size, and a value's printed form is exact.
+
+**Names and the grid.** Proved: the values read from a name are numbers that stand in its pattern's places. The grid has each value from a name that fits or that was added, once, and no others. Two such folders belong to the same run just when all their values are equal, and the values given back for that run are theirs. Only tested: reading the options, inferring the pattern, that a name which should fit does, which reading wins if it fits in several ways, and the name that's made up for a missing run.
+
+**Growing runs.** Proved: two looks at a folder only count as stopped if they agree, no writer was found, and the settling time has passed. No run on the rerun list has the values of a folder that fits and doesn't count as stopped. Such a folder that doesn't fit keeps off the list each run whose values were found in its name. Only tested: finding those values, listing the folders, and taking the looks. The tests change a file's size, time, identity and name one at a time, and fail each disk call in turn. A write that changes none of those can only be seen while the file is open.
+
+**The rerun list.** Proved, from what was seen in the folders: whether each run is done, missing, failed, running or unreadable. The list has each missing or failed run once, with that state, and no others, so never one that finished in any folder. The exit code follows from the states. Only tested: finding the files and the words in the logs, and inferring which files are expected.
+
+**Regions.** Proved: each region has only missing or failed runs, and together they have them all. Only tested: that they're few. They're found greedily, so they may not be the very fewest.
+
+**What's printed.** The sentences and the CSV are only tested. For generated sweeps, a test reads them back into runs, and compares those with the sweep.
 
 The build refuses any code that writes a file.
-
-Only tested: reading and comparing numbers, inferring the pattern, matching folders to runs, what a look at the disk sees, judging the files, that the regions are few, and the printed words and CSV. The regions are found greedily, so they may not be the very fewest.
 
 A survey of 90,000 small folders took 7 seconds and 80 MB, plus the watch.
