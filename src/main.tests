@@ -324,3 +324,12 @@ test "every pair of folders for one run matches the model" with scenarios {
   second = Attempt { ..first, spelling: 2, fate: each(Fate.all), is_stray: each(false, true) }
   check_against_model([first, second, Attempt { ..first, voltage: 2, fate: :finished }])
 }
+
+test "a growing run isn't rerun because a dot joins other digits to its name" with scenarios {
+  name = each("30V_d1.8Xk2aB", "7.30V_d1_retry")
+  with_sweep("20V_d1 20V_d2 30V_d2", () => {
+    finish(name)
+    result = list()
+    expect result.stdout == header and result.exit_code == 3
+  })
+}
