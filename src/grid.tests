@@ -71,3 +71,25 @@ test "a grid with no runs, or too many, is refused" {
   expect grid_of("V1_d1 V2_d2", max_cells: 3) fails :too_large(_)
   expect regions.count_cells(List.filled(70, AxisSize(2)), 1 << 56) is none
 }
+
+type NameByte = Int where 0 <= it < 12
+type Addition = List<NameByte> where it.size <= 4
+
+fn text_of(addition: Addition) -> Text { addition.map(at => "078..pPe-+_x"[at..at + 1]).join("") }
+
+test "only a digit that touches a digit can hide a run's name" (before: Addition, after: Addition) {
+  (prefix, suffix) = (text_of(before), text_of(after))
+  for form in [`V{V}_d{d}`, `{V}V_{d}µm`, `{V}-{d}`, `v{v}p{p}`] {
+    pattern = Pattern.parse(form)
+    grid = Grid.of(pattern, ["20", "-3", "1.5", "4e-6"].map(v => pattern.fill([v, v])), [], 100)
+    for cell in 0..grid.cell_count {
+      name = grid.folder_name(cell)
+      if digits_touch(prefix, name) or digits_touch(name, suffix) { continue }
+      expect grid.cells_suggested_by(prefix + name + suffix).has(cell)
+    }
+  }
+}
+
+fn digits_touch(left: [u8], right: [u8]) -> Bool {
+  left.last() is some('0'..='9') and right.first() is some('0'..='9')
+}
