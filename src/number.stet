@@ -115,6 +115,10 @@ fn end_of_exponent(text: Str, start: Size) -> Size? {
   if 1 <= end - first_digit <= max_exponent_digits { end } else { none }
 }
 
+pub fn is_between_digits(text: Str, at: Size) -> Bool {
+  is_digit_at(text, at - 1) and is_digit_at(text, at)
+}
+
 fn is_digit_at(text: Str, at: Int) -> Bool { text.get(at) is some('0'..='9') }
 
 pub fn Number.is_below(self, other: Number) -> Bool {

@@ -102,19 +102,31 @@ pub fn Pattern.read(self, name: Str) -> List<Reading>? {
   read_parts(@parts, name, edit tried)
 }
 
-// Returns the values from each part of a name that fits, such as the 20V_3us in .20V_3us.tmp.
+// Returns the values from each part of a name that fits, such as the 20V_3us in .20V_3us.tmp. What
+// was added may look like more of a number, so V20_d1.8Xk gives both 1.8 and 1.
 pub fn Pattern.read_within(self, name: Str) -> List<Reading> {
   start_of_name = Pattern { parts: @parts + [Part.anything] }
-  var readings = List<Reading>(), rest = name
-  while rest.bytes.decode_char(0) is some((first, char_size)) {
-    if start_of_name.read(rest) is some(found) { readings.extend(found) }
-
-    // No part starts inside a number, or 12.5V would give 2.5 and 5 too.
-    number_end = if first.is_digit() { number.end_of_number(rest, 0) } else { none }
-    rest = rest[(number_end else char_size)..]
+  cuts = cuts_in(name)
+  var readings = List<Reading>()
+  for at, start in cuts {
+    if start_of_name.read(name[start..]) is none { continue }
+    for end in cuts[at + 1..] {
+      if @read(name[start..end]) is some(found) { readings.extend(found) }
+    }
   }
 
   readings
+}
+
+// Returns each place in a name that isn't inside a character or between two digits.
+fn cuts_in(name: Str) -> List<Size> {
+  var cuts: List<Size> = [0], at = 0
+  for char in name.chars {
+    at += char.utf8_size()
+    if not number.is_between_digits(name, at) { cuts.push(at) }
+  }
+
+  cuts
 }
 
 // How many parts and bytes were left at each try. Without this, many stars take exponential time.

@@ -27,11 +27,19 @@ test "a star stands for any text" {
   expect values(`V{v}*`, "V20") == "20"
 }
 
-test "the parts of a name that fit may start at a dot or after it, but not inside a number" {
-  pattern = Pattern.parse(`{v}V`)
-  expect pattern.read_within(".20V.tmp").map(reading => reading.spelling) == [".20", "20"]
-  expect pattern.read_within("é12.5V_retry").map(reading => reading.spelling) == ["12.5"]
-  expect pattern.read_within(each("", "V20")).is_empty()
+fn spellings_within(pattern: Str, name: Str) -> List<Text> {
+  Pattern.parse(pattern).read_within(name).map(reading => reading.spelling)
+}
+
+test "the parts of a name that fit may start or end at a dot, but not between digits" {
+  expect spellings_within(`{v}V`, ".20V.tmp") == [".20", "20"]
+  expect spellings_within(`{v}V`, "é12.5V_retry") == ["12.5", ".5", "5"]
+  expect spellings_within(`V{v}`, "V12.85x") == ["12", "12.", "12.85"]
+  expect spellings_within(`{v}V`, each("", "V20")).is_empty()
+}
+
+test "a dot in the middle of the part that fits is only read one way" {
+  expect spellings_within(`V{v}_d{d}`, "V2.5_d1_retry") == ["2.5", "1"]
 }
 
 test "a pattern prints as it was written, and makes names that fit it" {
