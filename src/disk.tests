@@ -179,3 +179,9 @@ test "a run that can't be examined is unknown, and the rest are still surveyed" 
   file_details.chmod("sweep/V1/out", 0)
   expect activities(observe_while(() => {})) is [:unknown(_), :quiet, :unknown(_)]
 }
+
+test "a run isn't judged by the files of the run that it was restarted from" {
+  file_details.make_symlink("../V2", at: "sweep/V1/restart")
+  evidence = observe_while(() => {})[0].evidence
+  expect evidence.crash is none and evidence.outputs.keys() == ["out/drop.csv"]
+}
