@@ -185,3 +185,36 @@ test "a run isn't judged by the files of the run that it was restarted from" {
   evidence = observe_while(() => {})[0].evidence
   expect evidence.crash is none and evidence.outputs.keys() == ["out/drop.csv"]
 }
+
+// Once V4 is a link to scratch/run, these are the folders of three runs.
+table Spot | path: Str      | is_run: Bool {
+  first    | "sweep/V1"     | true
+  inner    | "sweep/V1/out" | false
+  second   | "sweep/V2"     | true
+  linked   | "sweep/V4"     | true
+  scratch  | "scratch/run"  | true
+}
+
+data Link { from: Spot, to: Spot, sorts_first: Bool }
+type Links = List<Link> where it.size <= 6
+
+fn Link.name(self, number: Int) -> Text { "{if @sorts_first { "a" } else { "z" }}{number}" }
+
+fn Link.make(self, number: Int) {
+  at = path_to("{@from.path}/{@name(number)}")
+  file_details.make_symlink(path_to("/here/{@to.path}"), at: at)
+}
+
+fn evidence_now() -> List<Evidence> {
+  observe_while(() => {}).map(folder => folder.evidence)
+}
+
+test "links to runs' folders change nothing that any run is judged by" (links: Links) {
+  file_details.make_symlink("/here/scratch/run", at: "sweep/V4")
+  before = evidence_now()
+  for number, link in links {
+    if link.to.is_run { link.make(number) }
+  }
+
+  expect evidence_now() == before
+}
