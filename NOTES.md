@@ -25,5 +25,6 @@
 - `--expect` and `--log` match a file's name or its path in the run, with `*` and `?`. Words match whole and in any case. A file with a NUL in its first 16 bytes isn't searched.
 - Every log in a folder counts, even one left by an earlier attempt. Clear the folder before a rerun, or narrow `--log`.
 - Links are followed, except those that lead to a folder above them or above the runs. Such a link, or a broken one, makes a run unreadable if it stands in place of the run, and inside a run is a missing file.
+- A link to the whole folder of a run with other settings is watched for growth, but its files don't count in judging. A link to a file or a subfolder there does count, as a shared mesh should.
 - A file that's dated in the future counts as just written. `--settle 0s` turns the test of age off altogether.
 - Where an inference looks doubtful, the report says so under "Worth checking". With `--list`, that and the folders that were left alone or don't fit go to standard error.

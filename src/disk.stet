@@ -15,6 +15,9 @@ pub data Timing { watch: Duration, settle: Duration }
 // A file or folder of a run. `name` is its path in the run, and `place` is where it really is.
 data Entry { name: Text, place: Text, stat: io.Stat }
 
+// The cells of the runs whose folder is at each real path.
+type Owners = Map<Text, List<Int>>
+
 // Runs and their outputs are often links to a scratch disk, and growth there mustn't be missed.
 fn path_to(place: Str) -> Path { system.any_path(place) }
 
@@ -56,9 +59,10 @@ pub fn observe(
 
   top = io.real_path(sweep)
   var folders = names.map(name => Folder.unseen(name, grid)), first_looks = Map<Text, Look>()
+  owners = owners_of(top, folders)
   for edit folder in folders {
     if folder.cells.is_empty() { continue }
-    look = first_look(top, edit folder, criteria)
+    look = first_look(top, edit folder, owners, criteria)
     first_looks[folder.name] = look
   }
 
@@ -77,11 +81,24 @@ pub fn observe(
   folders
 }
 
-fn first_look(top: Str, edit folder: Folder, criteria: Criteria) -> Look {
+// A folder that can't be found is left out here, and reported when it's looked at.
+fn owners_of(top: Str, folders: [Folder]) -> Owners {
+  var owners = Map<Text, List<Int>>()
+  for folder in folders {
+    if folder.is_stray { continue }
+    place = io.real_path(path_to("{top}/{folder.name}")) catch _ { continue }
+    owners.get_or_insert(place, []).extend(folder.cells)
+  }
+
+  owners
+}
+
+fn first_look(top: Str, edit folder: Folder, owners: Owners, criteria: Criteria) -> Look {
   taken = Clock.now()
   entries = entries_of(top, folder.name) catch e { return failed_look(e) }
   if not folder.is_stray {
-    folder.evidence = evidence_in(entries, criteria) catch e { return failed_look(e) }
+    files = own_files(entries, folder.cells[0], owners)
+    folder.evidence = evidence_in(files, criteria) catch e { return failed_look(e) }
   }
 
   :seen(snapshot(entries, taken, open_file: none))
@@ -172,10 +189,24 @@ fn file_with_writer(entries: [Entry]) -> Text? {
   none
 }
 
-fn evidence_in(entries: [Entry], criteria: Criteria) -> Evidence {
-  var evidence = Evidence {}
+// A run may link to the one that it was restarted from, but isn't judged by that one's files.
+// Each folder has to come before what's in it.
+fn own_files(entries: [Entry], cell: Int, owners: Owners) -> List<Entry> {
+  var files = List<Entry>(), foreign_folders = Set<Text>()
   for entry in entries {
-    if entry.stat.kind is not :file or entry.stat.size == 0 { continue }
+    is_foreign = (entry.name.cut_last('/') is (parent, some(_)) and foreign_folders.has(parent))
+      or (owners.get(entry.place) is some(cells) and not cells.has(cell))
+    if entry.stat.kind is :folder and is_foreign { foreign_folders.add(entry.name) }
+    if entry.stat.kind is :file and not is_foreign { files.push(entry) }
+  }
+
+  files
+}
+
+fn evidence_in(files: [Entry], criteria: Criteria) -> Evidence {
+  var evidence = Evidence {}
+  for entry in files {
+    if entry.stat.size == 0 { continue }
     evidence.add_file(criteria, entry.name)
     if criteria.is_log(entry.name) {
       var search = logs.Search.new(criteria.words())

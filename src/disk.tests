@@ -218,3 +218,10 @@ test "links to runs' folders change nothing that any run is judged by" (links: L
 
   expect evidence_now() == before
 }
+
+test "a link to another folder of the same run, or to a part of any run, still counts" {
+  io.make_folders("sweep/V2.0")
+  file_details.make_symlink("../V2", at: "sweep/V2.0/earlier")
+  file_details.make_symlink("../V1/out", at: "sweep/V2.0/mesh")
+  expect evidence_now()[2].outputs.keys() == ["earlier/solver.log", "mesh/drop.csv"]
+}
