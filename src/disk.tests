@@ -225,3 +225,8 @@ test "a link to another folder of the same run, or to a part of any run, still c
   file_details.make_symlink("../V1/out", at: "sweep/V2.0/mesh")
   expect evidence_now()[2].outputs.keys() == ["earlier/solver.log", "mesh/drop.csv"]
 }
+
+test "a link to a run's own subfolder doesn't hide the files in it" {
+  file_details.make_symlink("out", at: "sweep/V1/latest")
+  expect evidence_now()[0].outputs.keys().sorted() == ["latest/drop.csv", "out/drop.csv"]
+}
