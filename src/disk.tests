@@ -230,3 +230,36 @@ test "a link to a run's own subfolder doesn't hide the files in it" {
   file_details.make_symlink("out", at: "sweep/V1/latest")
   expect evidence_now()[0].outputs.keys().sorted() == ["latest/drop.csv", "out/drop.csv"]
 }
+
+test "each file is found by its own path and through each link, whatever other links there are" (
+  links: Links,
+) {
+  io.make_folders("sweep/V4")
+  for number, link in links { link.make(number) }
+
+  found = entries_of("/here/sweep", "V1").map(entry => entry.name)
+  expect found.has("out/drop.csv") and found.has("empty.csv")
+  for number, link in links {
+    name = match link.from {
+      :first => link.name(number)
+      :inner => "out/{link.name(number)}"
+      else => continue
+    }
+
+    if link.to is :second { expect found.has("{name}/solver.log") }
+    if link.to is :scratch { expect found.has("{name}/drop.csv") }
+    if link.from is :first and link.to is :inner { expect found.has("{name}/drop.csv") }
+  }
+}
+
+test "folders that all link to each other don't take forever" {
+  for from in 0..12 {
+    io.make_folders("sweep/V1/part{from}")
+    for to in 0..12 {
+      target = path_to("/here/sweep/V1/part{to}")
+      file_details.make_symlink(target, at: "sweep/V1/part{from}/link{to}")
+    }
+  }
+
+  expect activities(observe_while(() => {})) == [:quiet, :quiet]
+}
