@@ -13,7 +13,8 @@ import ./survey { Folder }
 pub data Timing { watch: Duration, settle: Duration }
 
 // A file or folder of a run. `name` is its path in the run, and `place` is where it really is.
-data Entry { name: Text, place: Text, stat: io.Stat }
+// If it's a link, `link` is where the link itself is.
+data Entry { name: Text, place: Text, stat: io.Stat, link: Text? = none }
 
 // The cells of the runs whose folder is at each real path.
 type Owners = Map<Text, List<Int>>
@@ -129,18 +130,23 @@ fn entries_of(top: Str, run: Str) -> List<Entry> {
   place = io.real_path(path)
   if is_within(top, place) { fail io.error(path, :link) }
 
-  var entries: List<Entry> = [Entry { name: "", place, stat }]
-  var entered = Set<(Int, Int)>(), next = 0
-  while next < entries.size {
-    folder = entries[next]
+  // A folder is listed under each of its names, but each link to one is only followed once, so that
+  // circles end. Links wait until last, so that's by the path that has the fewest links.
+  var entries: List<Entry> = [Entry { name: "", place, stat }], next = 0
+  var waiting = Deque<Entry>(), followed = Set<Text>()
+  loop {
+    if next == entries.size { entries.push(waiting.pop_front() else return entries) }
+    entry = entries[next]
     next += 1
-    identity = (folder.stat.device, folder.stat.inode)
-    if folder.stat.kind is not :folder or entered.has(identity) { continue }
-    entered.add(identity)
-    entries.append(children_of(top, folder))
+    if entry.stat.kind is not :folder { continue }
+    for child in children_of(top, entry) {
+      if child.stat.kind is :folder and child.link is some(link) {
+        if child.place != place and followed.add(link) { waiting.push_back(child) }
+      } else {
+        entries.push(child)
+      }
+    }
   }
-
-  entries
 }
 
 fn children_of(top: Str, folder: Entry) -> List<Entry> {
@@ -151,6 +157,7 @@ fn children_of(top: Str, folder: Entry) -> List<Entry> {
     if entry.stat.kind is :link {
       entry.stat = io.stat(path_to(entry.place)) else continue
       if entry.stat.kind is not :file | :folder { continue }
+      entry.link = entry.place
       entry.place = io.real_path(path_to(entry.place))
 
       // A link that leads upward would make every other run part of this one.

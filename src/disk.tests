@@ -263,3 +263,9 @@ test "folders that all link to each other don't take forever" {
 
   expect activities(observe_while(() => {})) == [:quiet, :quiet]
 }
+
+test "a link back to the run doesn't give its files a second name" {
+  file_details.make_symlink("/here/scratch/run", at: "sweep/V1/there")
+  file_details.make_symlink("/here/sweep/V1", at: "scratch/run/back")
+  expect evidence_now()[0].outputs.keys() == ["out/drop.csv", "there/drop.csv"]
+}
