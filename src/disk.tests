@@ -269,3 +269,9 @@ test "a link back to the run doesn't give its files a second name" {
   file_details.make_symlink("/here/sweep/V1", at: "scratch/run/back")
   expect evidence_now()[0].outputs.keys() == ["out/drop.csv", "there/drop.csv"]
 }
+
+test "a link to itself is a missing file, as other broken links are" {
+  file_details.make_symlink("mesh.msh", at: "sweep/V2/mesh.msh")
+  folder = observe_while(() => {})[1]
+  expect folder.activity is :quiet and folder.evidence.crash is not none
+}
