@@ -275,3 +275,13 @@ test "a link to itself is a missing file, as other broken links are" {
   folder = observe_while(() => {})[1]
   expect folder.activity is :quiet and folder.evidence.crash is not none
 }
+
+test "links that end nowhere, in whatever way, are as good as no links" {
+  before = observe_while(() => {})
+  for at in ["sweep/V1/one", "sweep/V1/two"] {
+    target = each("nowhere", "empty.csv/below", "one", "two", "one/below")
+    file_details.make_symlink(path_to(target), at: path_to(at))
+  }
+
+  expect observe_while(() => {}) == before
+}
