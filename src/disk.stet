@@ -155,7 +155,7 @@ fn children_of(top: Str, folder: Entry) -> List<Entry> {
     name = if folder.name.is_empty() { child.name } else { "{folder.name}/{child.name}" }
     var entry = Entry { name, place: "{folder.place}/{child.name}", stat: child.stat }
     if entry.stat.kind is :link {
-      entry.stat = io.stat(path_to(entry.place)) else continue
+      entry.stat = target_of(entry.place) else continue
       if entry.stat.kind is not :file | :folder { continue }
       entry.link = entry.place
       entry.place = io.real_path(path_to(entry.place))
@@ -168,6 +168,11 @@ fn children_of(top: Str, folder: Entry) -> List<Entry> {
   }
 
   children
+}
+
+// Returns none if the link is broken, or goes round in a circle.
+fn target_of(link: Str) -> io.Stat? {
+  io.stat(path_to(link)) catch io.Error { reason: :invalid, .. } { none }
 }
 
 // Both paths have to be real ones.
