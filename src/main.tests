@@ -333,3 +333,11 @@ test "a growing run isn't rerun because a dot joins other digits to its name" wi
     expect result.stdout == header and result.exit_code == 3
   })
 }
+
+test "outputs that are named after their run are found, however it's spelled" with scenarios {
+  odd_one = each("V20_d1.5", "V-20_d1")
+  with_sweep("", () => {
+    for name in ["V20_d1", "V30_d1", odd_one] { write_file("sweep/{name}/{name}.0001.vtk", "0") }
+    expect not list("--settle 0s").stdout.contains(",failed,")
+  })
+}
