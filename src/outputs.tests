@@ -1,3 +1,5 @@
+import ./pattern { Pattern }
+
 fn evidence(files: Str, criteria: Criteria = Criteria {}, log_says: Str? = none) -> Evidence {
   var run = Evidence {}
   for file in files.words() { run.add_file(criteria, file) }
@@ -69,4 +71,32 @@ test "a hidden file is no output, unless the user asks for it" {
   expect Criteria {}.failure(evidence(file), []) == "it has no output"
   criteria = Criteria { expected: [".done"] }
   expect criteria.failure(evidence(file, criteria), criteria.expected) is none
+}
+
+test "files are of one kind whatever their values are, and however those are spelled" {
+  form = Pattern.parse(
+    each(
+      `V{V}_d{d}.csv`,
+      `V{V}_d{d}.0001.vtk`,
+      `V{V}_d{d}.e123`,
+      `V={V},d={d}`,
+      `v{v}w{w}n1.csv`,
+      `v{v}p{p}.csv`,
+      `out/{V}-{d}/U`,
+      `drop.{V}.{d}.dat`,
+    )
+  )
+
+  spellings = ["20", "-20", "+20", "020.50", "20.", ".5", "-.5", "3p5", "3P5", "4e-6", "2.E+01"]
+  for first in spellings {
+    for second in spellings {
+      expect kind_of(form.fill([first, second])) == kind_of(form.fill(["1", "1"]))
+    }
+  }
+}
+
+test "files that differ in more than their numbers are of different kinds" {
+  files = "f1.csv f1.vtk f_1.csv f.csv f1_2.csv f1-p2.csv f1-e2.csv 1/p 1/e 1/U f1.p f1.e".words()
+  kinds = files.map(file => kind_of(file))
+  expect Set.of(kinds).size == kinds.size
 }
