@@ -21,7 +21,8 @@
 - Values are exact decimals, so 0.3 and 0.30000000000000004 differ. Units aren't converted, a comma isn't a decimal point, and an exponent has at most three digits.
 - In an inferred pattern, the dash in `V-20` is a separator, unless other names have none there. The dot in `V.20` is a decimal point. The `p` in `3p5` is a decimal point, unless settings are run together, as in `v20p3n25`.
 - A missing run's folder is named with each value's commonest spelling, and nothing in place of a `*`.
-- Inferred outputs ignore the numbers in file names, so any `frame_*.vtk` will do. Hidden files and `*.err` are never inferred.
+- Inferred outputs ignore the numbers in file names, with their signs and points, so any `frame_*.vtk` will do. Hidden files and `*.err` are never inferred.
+- A core dump is a file that isn't empty and is named `core`, alone or with a number, as `core.4711` is.
 - `--expect` and `--log` match a file's name or its path in the run, with `*` and `?`. Words match whole and in any case. A file with a NUL in its first 16 bytes isn't searched.
 - Every log in a folder counts, even one left by an earlier attempt. Clear the folder before a rerun, or narrow `--log`.
 - Links are followed, except those that lead to a folder above them or above the runs. Such a link, or a broken one, makes a run unreadable if it stands in place of the run, and inside a run is a missing file.

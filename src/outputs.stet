@@ -48,12 +48,42 @@ fn matches(pattern: Str, file: Str) -> Bool {
 
 fn last_name(file: Str) -> Str { file.cut_last('/').1 else file }
 
-// Files whose names differ only in their numbers are of one kind, such as frame_*.vtk.
-fn kind_of(file: Str) -> Text { naming.texts_around_numbers(file).join("*") }
+const digits = ascii_set("0123456789")
+const signs_and_points = ascii_set("+-.")
+
+// Files whose names differ only in their numbers are of one kind, such as frame_*.vtk. A name
+// doesn't show where one number ends and the next starts, as in d1.5.0001.vtk, so a star stands for
+// digits together with all that could be their signs, points and exponents.
+fn kind_of(file: Str) -> Text {
+  var texts = List<Str>(), rest = file
+  while rest.find_in(digits) is some(next) {
+    text = rest[..next].trim_end_chars(signs_and_points)
+    is_inside_number = text.trim_start_chars(".").lower_ascii() is "" | "p" | "e"
+    if texts.is_empty() or not is_inside_number { texts.push(text) }
+    rest = rest[next..].trim_start_chars(digits)
+  }
+
+  texts.push(rest)
+
+  // A dot after a number may be its point, as in "20.", so only the extension's is kept.
+  last = texts.find_last_where(text => not text.trim_chars(".").is_empty())
+  var kind = Text(texts[0])
+  for at in 1..texts.size {
+    text = texts[at].trim_start_chars(".")
+    is_extension = at == last and text != texts[at] and text[0].is_letter()
+    kind.add(if is_extension { "*.{text}" } else { "*{text}" })
+  }
+
+  kind
+}
+
+fn is_core_dump(file: Str) -> Bool {
+  naming.texts_around_numbers(last_name(file)).join("*") is "core" | "core*"
+}
 
 // Records a file that isn't empty, by its path in the run's folder.
 pub fn Evidence.add_file(edit self, criteria: Criteria, file: Str) {
-  if last_name(kind_of(file)) is "core" | "core*" { @note_crash("it left the core dump {file}") }
+  if is_core_dump(file) { @note_crash("it left the core dump {file}") }
   for pattern in criteria.expected {
     if matches(pattern, file) { @outputs.add(pattern) }
   }

@@ -100,3 +100,13 @@ test "files that differ in more than their numbers are of different kinds" {
   kinds = files.map(file => kind_of(file))
   expect Set.of(kinds).size == kinds.size
 }
+
+test "a kind is written as a pattern, with its extension" {
+  files = ["drop.csv", "frame_01.h5", "V-20._d1.5.0001.vtk", "1e-05/U", "20", "job.o17"]
+  expect files.map(file => kind_of(file))
+    == ["drop.csv", "frame_*.h*", "V*_d*.vtk", "*/U", "*", "job.o*"]
+}
+
+test "any file has a kind that matches it" (file: Text) {
+  expect glob.matches_wildcard(kind_of(file).replace(`\`, `\\`), file)
+}
