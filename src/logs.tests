@@ -42,3 +42,7 @@ test "a search agrees with splitting the whole log into words" (
   log = pieces.map(piece => piece.text).join("")
   expect (search(log, size) == "nan") == log.lower_ascii().words().has("nan")
 }
+
+test "a word is found when it's printed in color" {
+  expect search("speed = \u{1b}[1;31mNaN\u{1b}[0m\n", each(1, 7, 100)) == "nan"
+}
