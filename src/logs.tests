@@ -46,3 +46,24 @@ test "a search agrees with splitting the whole log into words" (
 test "a word is found when it's printed in color" {
   expect search("speed = \u{1b}[1;31mNaN\u{1b}[0m\n", each(1, 7, 100)) == "nan"
 }
+
+table Code   | text: Str {
+  plain      | ""
+  red        | "\u{1b}[1;31m"
+  true_color | "\u{1b}[38:2:255:0:0m"
+  tput_reset | "\u{1b}(B\u{1b}[m"
+  erase_line | "\u{1b}[K"
+  hide_caret | "\u{1b}[?25l"
+}
+
+type Phrase = Int where 0 <= it < 6
+
+test "a terminal's codes around words don't change what's found" (
+  phrases: List<(Code, Phrase, Code)>,
+  size: ChunkSize,
+) {
+  words = ["NaN", "segmentation", "fault", "segmentation fault", "resonance", "\n"]
+  plain = phrases.map(((_, at, _)) => words[at]).join(" ")
+  colored = phrases.map(((before, at, after)) => "{before.text}{words[at]}{after.text}").join(" ")
+  expect search(colored, size) == search(plain, size)
+}
