@@ -23,7 +23,7 @@
 - A missing run's folder is named with each value's commonest spelling, and nothing in place of a `*`.
 - Inferred outputs ignore the numbers in file names, with their signs and points, so any `frame_*.vtk` will do. Hidden files and `*.err` are never inferred.
 - A core dump is a file that isn't empty and is named `core`, alone or with a number, as `core.4711` is.
-- `--expect` and `--log` match a file's name or its path in the run, with `*` and `?`. Words match whole and in any case. A file with a NUL in its first 16 bytes isn't searched.
+- `--expect` and `--log` match a file's name or its path in the run, with `*` and `?`. Words match whole, in any case and in any color. A file with a NUL in its first 16 bytes isn't searched.
 - Every log in a folder counts, even one left by an earlier attempt. Clear the folder before a rerun, or narrow `--log`.
 - Links are followed, except those that lead to a folder above them or above the runs. Such a link, or a broken one, makes a run unreadable if it stands in place of the run, and inside a run is a missing file.
 - A link to the whole folder of a run with other settings is watched for growth, but its files don't count in judging. A link to a file or a subfolder there does count, as a shared mesh should.

@@ -36,12 +36,36 @@ pub fn Search.finish(edit self) -> Set<Text> {
 }
 
 fn Search.search_lines(edit self) {
-  lines = @unfinished_line.lower_ascii()
+  lines = without_terminal_codes(@unfinished_line).lower_ascii()
   for word in @words {
     if has_word(lines, word.lower_ascii()) { @found.add(word) }
   }
 
   @unfinished_line.clear()
+}
+
+const escape: u8 = 0x1b
+const code_arguments = ascii_set_where(c => c is ' '..='?')
+const code_marks = ascii_set_where(c => c is ' '..='/')
+
+// A color's code ends in a letter, which would join the word after it. Two words that have only a
+// code between them are kept apart.
+fn without_terminal_codes(text: [u8]) -> List<u8> {
+  var plain = List<u8>(), rest = text
+  while rest.cut(escape) is (before, some(code)) {
+    plain.extend(before)
+    last = if code.starts_with("[") {
+      code.skip(1, code_arguments)
+    } else {
+      code.skip(0, code_marks)
+    }
+
+    rest = if code.get(last) is some('0'..='~') { code[last + 1..] } else { code }
+    if is_word_byte(plain.last()) and is_word_byte(rest.first()) { plain.push(' ') }
+  }
+
+  plain.extend(rest)
+  plain
 }
 
 // Only a whole word counts, so that "nan" isn't found in "resonance".
@@ -63,4 +87,4 @@ fn is_inside_word(text: [u8], at: Int) -> Bool {
   is_word_byte(text.get(at - 1)) and is_word_byte(text.get(at))
 }
 
-fn is_word_byte(byte: u8?) -> Bool { byte is some('a'..='z' | '0'..='9' | '_') }
+fn is_word_byte(byte: u8?) -> Bool { byte is some('a'..='z' | 'A'..='Z' | '0'..='9' | '_') }

@@ -67,3 +67,8 @@ test "a terminal's codes around words don't change what's found" (
   colored = phrases.map(((before, at, after)) => "{before.text}{words[at]}{after.text}").join(" ")
   expect search(colored, size) == search(plain, size)
 }
+
+test "a code between two words parts them, and one that's cut short hides nothing" {
+  log = each("STEP 5\u{1b}[2K\u{1b}[1GNaN", "NaN\u{1b}[0mS", "\u{1b}[1;\nnan", "nan\u{1b}")
+  expect search(log, each(1, 100)) == "nan"
+}
