@@ -72,3 +72,13 @@ test "a code between two words parts them, and one that's cut short hides nothin
   log = each("STEP 5\u{1b}[2K\u{1b}[1GNaN", "NaN\u{1b}[0mS", "\u{1b}[1;\nnan", "nan\u{1b}")
   expect search(log, each(1, 100)) == "nan"
 }
+
+test "a word doesn't end at an accent" {
+  expect search("malla de 50 nanómetros\n", each(1, 16, 100)) == ""
+}
+
+test "an accented word is found in any case" {
+  var state = Search.new(["échec"])
+  state.add("ÉCHEC du calcul\n")
+  expect state.finish().has("échec")
+}
