@@ -82,3 +82,19 @@ test "an accented word is found in any case" {
   state.add("ÉCHEC du calcul\n")
   expect state.finish().has("échec")
 }
+
+test "the letters of any alphabet join a word, and match in either case" {
+  (small, capital) = each(("z", "Z"), ("é", "É"), ("ø", "Ø"), ("ł", "Ł"), ("σ", "Σ"), ("д", "Д"))
+  size = each(1, 100)
+  for letter in [small, capital] {
+    expect search("{letter}nan nan{letter}", size) == ""
+    var state = Search.new(["{letter}x"])
+    for chunk in "{each(small, capital)}X".bytes.chunks(size) { state.add(chunk) }
+    expect state.finish().size == 1
+  }
+}
+
+test "punctuation, scripts without spaces and invalid bytes don't join a word" {
+  edge = each(copy "«".bytes, copy "→".bytes, copy "\u{a0}".bytes, copy "为".bytes, [u8(0xff)])
+  expect search(concat([edge, "NaN", edge]), each(1, 100)) == "nan"
+}
