@@ -1,4 +1,5 @@
 // Searches a log for words, a chunk at a time, since a solver's log can be larger than memory.
+import unicode
 
 const line_ends = ascii_set("\n\r\0")
 
@@ -36,24 +37,28 @@ pub fn Search.finish(edit self) -> Set<Text> {
 }
 
 fn Search.search_lines(edit self) {
-  lines = without_terminal_codes(@unfinished_line).lower_ascii()
+  lines = folded(without_terminal_codes(@unfinished_line.utf8_lossy()))
   for word in @words {
-    if has_word(lines, word.lower_ascii()) { @found.add(word) }
+    if has_word(lines, folded(word)) { @found.add(word) }
   }
 
   @unfinished_line.clear()
 }
 
-const escape: u8 = 0x1b
+fn folded(text: Str) -> Text {
+  if text.is_ascii() { text.lower_ascii() } else { unicode.fold_simple(text) }
+}
+
+const escape = '\u{1b}'
 const code_arguments = ascii_set_where(c => c is ' '..='?')
 const code_marks = ascii_set_where(c => c is ' '..='/')
 
 // A color's code ends in a letter, which would join the word after it. Two words that have only a
 // code between them are kept apart.
-fn without_terminal_codes(text: [u8]) -> List<u8> {
-  var plain = List<u8>(), rest = text
+fn without_terminal_codes(text: Str) -> Text {
+  var plain = "", rest = text
   while rest.cut(escape) is (before, some(code)) {
-    plain.extend(before)
+    plain.add(before)
     last = if code.starts_with("[") {
       code.skip(1, code_arguments)
     } else {
@@ -61,30 +66,36 @@ fn without_terminal_codes(text: [u8]) -> List<u8> {
     }
 
     rest = if code.get(last) is some('0'..='~') { code[last + 1..] } else { code }
-    if is_word_byte(plain.last()) and is_word_byte(rest.first()) { plain.push(' ') }
+    if are_one_word(plain, rest) { plain.push(' ') }
   }
 
-  plain.extend(rest)
-  plain
+  plain + rest
 }
 
 // Only a whole word counts, so that "nan" isn't found in "resonance".
-fn has_word(text: [u8], word: [u8]) -> Bool {
+fn has_word(text: Str, word: Str) -> Bool {
+  (_, first_size) = word.bytes.decode_char(0) else return false
   var from = 0
-  while from < text.size and text[from..].find_bytes(word) is some(offset) {
+  while text[from..].find_bytes(word) is some(offset) {
     start = from + offset
-    if not is_inside_word(text, start) and not is_inside_word(text, start + word.size) {
+    if not are_one_word(text[..start], word) and not are_one_word(word, text[start + word.size..]) {
       return true
     }
 
-    from = start + 1
+    from = start + first_size
   }
 
   false
 }
 
-fn is_inside_word(text: [u8], at: Int) -> Bool {
-  is_word_byte(text.get(at - 1)) and is_word_byte(text.get(at))
+fn are_one_word(left: Str, right: Str) -> Bool {
+  left.last_bytes(4).char_list().last() is some(before)
+    and right.bytes.decode_char(0) is some((after, _))
+    and is_word_char(before)
+    and is_word_char(after)
 }
 
-fn is_word_byte(byte: u8?) -> Bool { byte is some('a'..='z' | 'A'..='Z' | '0'..='9' | '_') }
+// Letters that have no case don't count, since Chinese and Japanese put no spaces around a word.
+fn is_word_char(char: Char) -> Bool {
+  char is '0'..='9' | '_' or unicode.is_lower(char) or unicode.is_upper(char)
+}
