@@ -341,3 +341,9 @@ test "outputs that are named after their run are found, however it's spelled" wi
     expect not list("--settle 0s").stdout.contains(",failed,")
   })
 }
+
+test "a missing run is found when it's the only one with no minus sign" with scenarios {
+  with_sweep("V-20_d-1 V-20_d1 V20_d-1", () => {
+    expect list() == CommandResult { exit_code: 1, stdout: "{header}20,1,missing,V20_d1,\n" }
+  })
+}
