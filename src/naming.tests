@@ -75,3 +75,21 @@ test "a name fits the pattern that's inferred from it" (pieces: List<Piece>) {
   readings = pattern.read(name) else panic("{name} doesn't fit {pattern.text()}")
   expect pattern.fill(readings.map(reading => reading.spelling)) == name
 }
+
+type Signs = List<[Bool; 4]> where 1 <= it.size <= 8
+
+test "each dash is a separator just when every name has it" (signs: Signs) {
+  labels = ["a", "_b", "_c", "_d"]
+  names = signs.map(has_dash => {
+    List.filled_by(4, at => "{labels[at]}{if has_dash[at] { "-" } else { "" }}5").join("")
+  })
+
+  pattern = infer(names) else panic("they have numbers")
+  for row, name in names {
+    readings = pattern.read(name) else panic("{name} doesn't fit {pattern.text()}")
+    for at, reading in readings {
+      is_negative = signs[row][at] and not signs.all(has_dash => has_dash[at])
+      expect reading.value.text() == if is_negative { "-5" } else { "5" }
+    }
+  }
+}
