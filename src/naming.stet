@@ -20,11 +20,30 @@ pub fn infer(names: [Text]) -> Pattern? {
 
   // One form can fit another's names, as V{V} fits V-20. In a tie the commoner form wins, so a dash
   // that's in every name is a separator, and one that's only in some is a minus sign.
-  forms = counts.entry_list().sorted_by(form => (-form.value, -form.key.size))
-  candidates = forms.first_items(forms_to_try).map(form => pattern_around(form.key))
+  forms = counts.entry_list().sorted_by(form => (-form.value, -form.key.size)).map(form => form.key)
+  common = forms.first_items(forms_to_try)
+  var candidates = common.map(form => pattern_around(form))
+  for form in common {
+    candidates.push_unique(pattern_around(with_shared_dashes(form, forms)))
+  }
+
   best = try candidates.find_min_by(each => names.count(name => each.read(name) is none))
   candidates[best]
 }
+
+// Every name may have a minus sign somewhere, as V-20_d5 and V20_d-5 do. So this drops each dash
+// that another form lacks, if the two differ only in their dashes.
+fn with_shared_dashes(form: [Text], forms: [List<Text>]) -> List<Text> {
+  bare = without_dashes(form)
+  alike = forms.filter(other => without_dashes(other) == bare)
+  List.filled_by(form.size, at => if alike.any(other => other[at] == bare[at]) {
+    bare[at]
+  } else {
+    form[at]
+  })
+}
+
+fn without_dashes(form: [Text]) -> List<Text> { form.map(text => copy text.trim_suffix("-")) }
 
 // Returns every value that a name might be giving, without signs, since a dash may not be one.
 pub fn magnitudes_in(name: Str) -> List<Number> {
