@@ -347,3 +347,10 @@ test "a missing run is found when it's the only one with no minus sign" with sce
     expect list() == CommandResult { exit_code: 1, stdout: "{header}20,1,missing,V20_d1,\n" }
   })
 }
+
+test "a pattern can set aside a job's number after a dot" with scenarios {
+  with_sweep("V20_d1.4711 V20_d1.5.4712 V30_d1.4713", () => {
+    expect list(`--pattern V{V}_d{d}.*`)
+      == CommandResult { exit_code: 1, stdout: "{header}30,1.5,missing,V30_d1.5.,\n" }
+  })
+}
