@@ -62,3 +62,17 @@ test "any pattern and name are read or refused" (pattern: Text, name: Text) {
 test "many stars don't take forever" {
   expect values("{"*a".repeat(100)}\{x}", "a".repeat(200)) is none
 }
+
+test "a name that's made from a pattern fits it, whatever follows each value" {
+  (gap, ending) =
+    (each("_", ".", "-", "+", "e", ".e", "e-", ".*"), each("", ".*", "e*", "p*", ".7"))
+  pattern = Pattern.parse("V\{a}{gap}\{b}{ending}")
+  spellings = ["20", "-3", "1.5", ".5", "20.", "3p5", "4e-6"]
+  for first in spellings {
+    for second in spellings {
+      for anything in ["", "x", "7_", "4711.x"] {
+        expect pattern.read(pattern.fill([first, second], anything)) is not none
+      }
+    }
+  }
+}
