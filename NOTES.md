@@ -20,6 +20,7 @@
 - The grid comes from the folders that are there at the start. One that appears or goes during the survey counts as running.
 - Values are exact decimals, so 0.3 and 0.30000000000000004 differ. Units aren't converted, a comma isn't a decimal point, and an exponent has at most three digits.
 - In an inferred pattern, the dash in `V-20` is a separator, unless other names have none there. The dot in `V.20` is a decimal point. The `p` in `3p5` is a decimal point, unless settings are run together, as in `v20p3n25`.
+- In a pattern, a `*` takes as little as it can, and a value as much as lets the rest fit. So `*{V}V` reads `run-20V` as -20, and `*-{V}V` reads it as 20.
 - A missing run's folder is named with each value's commonest spelling, and nothing in place of a `*`.
 - Inferred outputs ignore the numbers in file names, with their signs and points, so any `frame_*.vtk` will do. Hidden files and `*.err` are never inferred.
 - A core dump is a file that isn't empty and is named `core`, alone or with a number, as `core.4711` is.

@@ -21,7 +21,8 @@ pub fn infer(names: [Text]) -> Pattern? {
   // One form can fit another's names, as V{V} fits V-20. In a tie the commoner form wins, so a dash
   // that's in every name is a separator, and one that's only in some is a minus sign.
   forms = counts.entry_list().sorted_by(form => (-form.value, -form.key.size)).map(form => form.key)
-  common = forms.first_items(forms_to_try)
+  common =
+    forms.first_items(forms_to_try).filter(form => form == forms[0] or not splits_values(form))
   var candidates = common.map(form => pattern_around(form))
   for form in common {
     candidates.push_unique(pattern_around(with_shared_dashes(form, forms)))
@@ -29,6 +30,13 @@ pub fn infer(names: [Text]) -> Pattern? {
 
   best = try candidates.find_min_by(each => names.count(name => each.read(name) is none))
   candidates[best]
+}
+
+// The form of V1.5.1, which may be a backup, also fits V1.5, as two settings with a dot between
+// them. Such a form mustn't win by that alone. A p is left to `find_numbers`.
+fn splits_values(form: [Text]) -> Bool {
+  between = form[1..form.size - 1]
+  between.any(text => text.lower_ascii() != "p" and Number.read("1{text}1") is not none)
 }
 
 // Every name may have a minus sign somewhere, as V-20_d5 and V20_d-5 do. So this drops each dash

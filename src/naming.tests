@@ -93,3 +93,9 @@ test "each dash is a separator just when every name has it" (signs: Signs) {
     }
   }
 }
+
+test "one name with an extra number doesn't split the others' values" {
+  expect inferred("V20_d1.5 V20_d2.5 V20_d2.5.1") == `V{V}_d{d}`
+  expect inferred("t1e-6 t2e-6 t2e-6e-1") == `t{t}`
+  expect inferred("d1.5.4711 d2.5.4712 d2.4713") == `d{d}.{setting2}`
+}

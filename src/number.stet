@@ -102,6 +102,15 @@ pub fn end_of_number(text: Str, start: Size, p_is_point: Bool = true) -> Size? {
   end_of_exponent(text, end) else end
 }
 
+// Returns where a number at the start of the text may end, likeliest first. None is before a digit.
+pub fn possible_ends(text: Str, p_is_point: Bool) -> List<Size> {
+  longest = end_of_number(text, 0, p_is_point) else return []
+  var ends = List<Size>()
+  for end in reverse 1..=longest { ends.push(end) }
+  if text.get(longest) is some('.') { ends.push(longest + 1) }
+  ends.filter(end => not is_digit_at(text, end))
+}
+
 // Fortran writes twenty as "20." or "20.e0", but the dot in "20.old" isn't part of the number.
 fn is_bare_point(text: Str, at: Size) -> Bool {
   next = text.get(at + 1) else return true

@@ -1,6 +1,4 @@
 // The form of the runs' names, such as V{voltage}_pw{pulse}_d{nozzle}.
-part proofs/pattern
-
 import ./number { Number }
 
 pub type Part = literal(Text) | setting(name: Text) | anything
@@ -129,7 +127,8 @@ fn cuts_in(name: Str) -> List<Size> {
   cuts
 }
 
-// How many parts and bytes were left at each try. Without this, many stars take exponential time.
+// How many parts and bytes were left at each try. Without this, many stars or dots take exponential
+// time.
 type Tried = Set<(Size, Size)>
 
 fn read_parts(parts: [Part], name: Str, edit tried: Tried) -> List<Reading>? {
@@ -138,31 +137,31 @@ fn read_parts(parts: [Part], name: Str, edit tried: Tried) -> List<Reading>? {
       and every each in found { Number.read(each.spelling) == each.value }
   }
 
-  var readings = List<Reading>(), rest = name
-  for at, part in parts {
-    invariant every each in readings { Number.read(each.spelling) == each.value }
-    invariant is_read_up_to(parts, name, readings, parts[at..], rest)
+  first = parts.first() else return if name.is_empty() { [] } else { none }
+  match first {
+    :literal(text) => read_parts(parts[1..], try name.strip_prefix(text), edit tried)
+    :setting(_) => read_after_value(parts[1..], name, edit tried)
+    :anything => read_after_skipping(parts[1..], name, edit tried)
+  }
+}
 
-    match part {
-      :literal(text) => rest = try rest.strip_prefix(text)
-      :setting(_) => {
-        end = try number.end_of_number(rest, 0, p_is_point: not starts_with_p(parts[at + 1..]))
-        value = Number.read(rest[..end]) else panic("a number ends there")
-        reading = Reading { value, spelling: rest[..end] }
-        proof setting_is_read(parts, name, readings, parts[at..], rest, reading)
-        readings.push(reading)
-        rest = rest[end..]
-      }
-      :anything => {
-        later = try read_after_skipping(parts[at + 1..], rest, edit tried)
-        proof rest_is_read(parts, name, readings, parts[at..], rest, Readings { items: later })
-        return readings + later
-      }
-    }
+// Takes the longest value that lets the rest fit, such as the 1 in 1.4711 if a dot has to follow.
+fn read_after_value(parts: [Part], name: Str, edit tried: Tried) -> List<Reading>? {
+  claim if result is some(found) {
+    found.first() is some(reading)
+      and name.starts_with(reading.spelling)
+      and makes_name(parts, found[1..], name.bytes[reading.spelling.size..])
+      and every each in found { Number.read(each.spelling) == each.value }
   }
 
-  proof rest_is_read(parts, name, readings, [], rest, Readings { items: [] })
-  if rest.is_empty() { readings } else { none }
+  for end in number.possible_ends(name, p_is_point: not starts_with_p(parts)) {
+    value = Number.read(name[..end]) else continue
+    if not tried.add((parts.size, name.size - end)) { continue }
+    later = read_parts(parts, name[end..], edit tried) else continue
+    return [Reading { value, spelling: name[..end] }] + later
+  }
+
+  none
 }
 
 // Skips as little of the name as it can.

@@ -76,3 +76,16 @@ test "a name that's made from a pattern fits it, whatever follows each value" {
     }
   }
 }
+
+test "a value is the longest that lets the rest fit" {
+  expect values(`d{d}.*`, "d1.5.4711") == "1.5"
+  expect values(`{a}.{b}.{c}`, "20.3.25") == "20 3 25"
+  expect values(`V{V}.e{e}`, "V20.e1") == "20 1"
+  expect values(`V{V}d{d}`, "V20.d1") == "20 1"
+  expect values(`V{V}0`, "V200") is none
+}
+
+test "many dots don't take forever" {
+  pattern = List.filled_by(60, at => "\{s{at}}.").join("")
+  expect values("{pattern}x", "1.".repeat(100)) is none
+}
