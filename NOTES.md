@@ -1,9 +1,12 @@
 # Notes
 
 ## Open questions
-- **What does a finished run leave behind?** The spec names no files. Unless told, the program expects the files that at least half of the runs have, and looks in the logs for a few words that mean a crash. A run that was cut short without a word, and left part of each file, is only caught with `--success`.
-- **How are the folders named?** The spec gives no form, so it's inferred from the names, printed, and can be overridden.
-- **How long may a live run stay silent?** We assume 5 minutes, unless it has a file open for writing on this machine.
+- **Can a run write to a disk that this machine doesn't see?** A link in a run that leads nowhere is taken for a missing file. So a run that's growing on another node's scratch disk, behind such a link, is rerun once its own folder has settled. Calling it unreadable would be safer, but then a run whose scratch files were purged would never be rerun.
+- **How long may a live run stay silent?** We assume 5 minutes, unless it has a file open for writing on this machine. A job that waits longer in a queue, with its folder already made, counts as failed. Only the scheduler could tell.
+- **What does a finished run leave behind?** The spec names no files. Unless told, the program expects the files that at least half of the runs have, and looks in the logs for a few words that mean a crash. A run that was cut short without a word, and left part of each file, is only caught with `--success`, as is one whose log a crash left starting with NULs. If no run ever started, they all have the same input files, and all count as done. The alternative is to insist on `--expect` or `--success`.
+- **Should a log's words be read in context?** They aren't, so "non-fatal" fails a run, and "not converged" satisfies `--success converged`. The alternative is a list of phrases to pass over, which depends on the solver.
+- **How are the folders named?** The spec gives no form, so it's inferred from the names, printed, and can be overridden. Two forms are misread. In `V20pw3p5d25`, the `p` is taken for a setting unless some names have none, so `3p5` and `3p50` differ. And `V20_d1.2`, meant as a second try of `V20_d1`, is a run with d = 1.2, so it doesn't keep `V20_d1` off the list while it grows.
+- **Should a folder that doesn't fit affect the exit code?** It's listed, but never judged, so a finished `V20_d25_retry` leaves its run on the rerun list. A setting has to be a number, so in a sweep of `V20_inkA` and `V20_inkB`, only one ink is surveyed, and the exit code can be 0 though runs of the other failed. The alternative is another code whenever a name with a number doesn't fit.
 
 ## Rules that must always hold
 1. A run whose files are still growing is never on the rerun list.
@@ -17,7 +20,7 @@
 - A region is an unbroken range of values for each setting. Regions may overlap, so their counts may add up to more than the rerun list. None is covered by the others, and none includes a running or unreadable run.
 - If several folders have the same settings, the run is running if any of them is, or else done if any is, or else unreadable if any is, or else failed.
 - A folder whose name doesn't fit the pattern is listed, and never makes a run done or failed. But while it's growing or unreadable, it keeps off the rerun list each run whose values are all in its name, as `V20_d25_retry` does. Signs are ignored there, and a `p` counts both as a decimal point and as a letter. What was added before or after the pattern may look like more of a number, so `V20_d1.8Xk` counts as both `d1.8` and `d1`.
-- The grid comes from the folders that are there at the start. One that appears or goes during the survey counts as running.
+- The grid comes from the folders that are there at the start. One that appears or goes during the survey counts as running. If it brings a new value, it's treated as one that doesn't fit.
 - Values are exact decimals, so 0.3 and 0.30000000000000004 differ. Units aren't converted, a comma isn't a decimal point, and an exponent has at most three digits.
 - In an inferred pattern, the dash in `V-20` is a separator, unless other names have none there. The dot in `V.20` is a decimal point. The `p` in `3p5` is a decimal point, unless settings are run together, as in `v20p3n25`.
 - In a pattern, a `*` takes as little as it can, and a value as much as lets the rest fit. So `*{V}V` reads `run-20V` as -20, and `*-{V}V` reads it as 20.
@@ -26,7 +29,8 @@
 - A core dump is a file that isn't empty and is named `core`, alone or with a number, as `core.4711` is.
 - `--expect` and `--log` match a file's name or its path in the run, with `*` and `?`. Words match whole, in any case and in any color. A file with a NUL in its first 16 bytes isn't searched.
 - Every log in a folder counts, even one left by an earlier attempt. Clear the folder before a rerun, or narrow `--log`.
-- Links are followed, except those that lead to a folder above them or above the runs. Such a link, or a broken one, makes a run unreadable if it stands in place of the run, and inside a run is a missing file.
+- Links are followed, except those that lead to a folder above them or above the runs. Such a link, or one that's broken or goes round in a circle, makes a run unreadable if it stands in place of the run, and inside a run is a missing file.
+- A subfolder's files count under its own name and under each link to it. A link that can be reached by several paths is only followed by the one with the fewest links.
 - A link to the whole folder of a run with other settings is watched for growth, but its files don't count in judging. A link to a file or a subfolder there does count, as a shared mesh should.
 - A file that's dated in the future counts as just written. `--settle 0s` turns the test of age off altogether.
 - Where an inference looks doubtful, the report says so under "Worth checking". With `--list`, that and the folders that were left alone or don't fit go to standard error.

@@ -62,7 +62,7 @@ The proofs cover every survey that finishes. That it does finish, and isn't refu
 
 **Growing runs.** Proved: two looks at a folder only count as stopped if they agree, no writer was found, and the settling time has passed. No run on the rerun list has the values of a folder that fits and doesn't count as stopped. Such a folder that doesn't fit keeps off the list each run whose values were found in its name. Only tested: finding those values, listing the folders, and taking the looks. The tests change a file's size, time, identity and name one at a time, and fail each disk call in turn. A write that changes none of those can only be seen while the file is open.
 
-**The rerun list.** Proved, from what was seen in the folders: whether each run is done, missing, failed, running or unreadable. The list has each missing or failed run once, with that state, and no others, so never one that finished in any folder. The exit code follows from the states. Only tested: finding the files and the words in the logs, and inferring which files are expected.
+**The rerun list.** Proved, from what was seen in the folders: whether each run is done, missing, failed, running or unreadable. The list has each missing or failed run once, with that state, and no others, so never one that finished in any folder whose name fits. The exit code follows from the states. Only tested: finding the files, telling them from those of a linked run, finding the words in the logs, and inferring which files are expected.
 
 **Regions.** Proved: each region has only missing or failed runs, and together they have them all. Only tested: that they're few. They're found greedily, so they may not be the very fewest.
 
