@@ -1,4 +1,6 @@
 // These tests run the real main on a simulated machine.
+import file_details
+import system
 import server/scenarios { CommandResult, main_host, run_command, start_command, wait, write_file }
 import ./survey { State }
 
@@ -352,5 +354,26 @@ test "a pattern can set aside a job's number after a dot" with scenarios {
   with_sweep("V20_d1.4711 V20_d1.5.4712 V30_d1.4713", () => {
     expect list(`--pattern V{V}_d{d}.*`)
       == CommandResult { exit_code: 1, stdout: "{header}30,1.5,missing,V30_d1.5.,\n" }
+  })
+}
+
+fn link(at: Str, target: Str) {
+  main_host().edit_disk(disk => {
+    with Fs, Disk, FileInfo, FileControl = edit disk {
+      file_details.make_symlink(system.any_path(target), at: system.any_path(at)) catch e {
+        panic("{e}")
+      }
+    }
+  })
+}
+
+test "a run that writes to another node's disk isn't rerun" with scenarios {
+  with_sweep("V20_d1", () => {
+    write_file("sweep/V30_d1/solver.log", "step 1\n")
+    link("sweep/V30_d1/drop.csv", "/node7/scratch/drop.csv")
+    reason = "can't be examined, drop.csv is a broken link that points outside the sweep"
+    expect list("--settle 0s")
+      == CommandResult { exit_code: 3, stdout: header, stderr: "holes: V30_d1: {reason}\n" }
+    expect run_command("sweep --settle 0s").stdout.ends_with("Left alone:\n  V30_d1: {reason}\n")
   })
 }
