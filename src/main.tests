@@ -377,3 +377,51 @@ test "a run that writes to another node's disk isn't rerun" with scenarios {
     expect run_command("sweep --settle 0s").stdout.ends_with("Left alone:\n  V30_d1: {reason}\n")
   })
 }
+
+// Where a link in V30_d1 may point. The test makes the other links that these pass through.
+table DeadEnd   | target: Str                | is_outside: Bool {
+  absolute      | "/node7/drop.csv"          | true
+  relative      | "../../node7/drop.csv"     | true
+  like_sweep    | "/here/sweep2/drop.csv"    | true
+  in_then_out   | "/here/sweep/../gone"      | true
+  past_missing  | "gone/../../../gone"       | true
+  by_broken     | "../unmounted/drop.csv"    | true
+  by_folder     | "../shared/gone"           | true
+  above_link    | "../shared/../gone"        | true
+  beside        | "./gone"                   | false
+  in_other_run  | "/here//sweep/V20_d1/gone" | false
+  out_then_in   | "../../sweep/gone"         | false
+  by_alias      | "/here/alias/gone"         | false
+  below_file    | "solver.log/below"         | false
+  itself        | "drop.csv"                 | false
+  circle_beyond | "/here/scratch/circle"     | false
+}
+
+type Trouble = nothing | no_drop | no_success | failure_word | core_dump
+
+test "a run is rerun past a link that leads out of sight only if it crashed" with scenarios {
+  (dead_end, trouble) = (each(DeadEnd.all), each(Trouble.all))
+  with_sweep("V20_d1", () => {
+    write_file("scratch/mesh.msh", "0")
+    link("scratch/circle", "circle")
+    link("alias", "sweep")
+    link("sweep/shared", "../scratch")
+    link("sweep/unmounted", "/node7")
+    write_file("sweep/V30_d1/solver.log", if trouble is :no_success { "step 1" } else { "End" })
+    if trouble is not :no_drop { write_file("sweep/V30_d1/out/drop.csv", "1") }
+    if trouble is :failure_word { write_file("sweep/V30_d1/job.err", "fatal") }
+    if trouble is :core_dump { write_file("sweep/V30_d1/core", "0") }
+    link("sweep/V30_d1/drop.csv", dead_end.target)
+
+    expected_code = match trouble {
+      :nothing => 0
+      :no_drop | :no_success => if dead_end.is_outside { 3 } else { 1 }
+      :failure_word | :core_dump => 1
+    }
+
+    result = list("--settle 0s --expect drop.csv --success End")
+    expect result.exit_code == expected_code
+    expect result.stdout.contains("V30_d1") == (expected_code == 1)
+    expect result.stderr.contains("V30_d1: can't be examined, drop.csv") == (expected_code == 3)
+  })
+}
