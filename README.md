@@ -51,7 +51,7 @@ Otherwise it has **failed** if any of these is so:
 holes sweep --expect drop.csv --success End --list
 ```
 
-A run that can't be examined is **unreadable**, and isn't rerun, since it may be growing.
+A run that can't be examined is **unreadable**, and isn't rerun, since it may be growing. So is one that would fail, with no failure word and no core dump, if it holds a broken link that points outside the surveyed folder, as to another node's disk. Its line under "Left alone" names the link. If those files are gone for good, remove the link.
 
 ## What's proved, and what's tested
 The proofs cover every survey that finishes. That it does finish, and isn't refused without cause, is only tested.

@@ -1,4 +1,5 @@
 // Looks at the result folders. This is the only module that touches files.
+import file_details
 import io
 import sha256
 import system
@@ -9,11 +10,14 @@ import ./logs
 import ./outputs { Criteria, Evidence }
 import ./survey { Folder }
 
+// Linux takes a path with more links than this for a circle.
+const max_links = 40
+
 // `watch` is the least time between the two looks at a folder.
 pub data Timing { watch: Duration, settle: Duration }
 
 // A file or folder of a run. `name` is its path in the run, and `place` is where it really is.
-// If it's a link, `link` is where the link itself is.
+// If it's a link, `link` is where the link itself is. Only one that leads nowhere is of kind :link.
 data Entry { name: Text, place: Text, stat: io.Stat, link: Text? = none }
 
 // The cells of the runs whose folder is at each real path.
@@ -100,6 +104,11 @@ fn first_look(top: Str, edit folder: Folder, owners: Owners, criteria: Criteria)
   if not folder.is_stray {
     files = own_files(entries, folder.cells[0], owners)
     folder.evidence = evidence_in(files, criteria) catch e { return failed_look(e) }
+
+    // A run's own folder is part of the sweep, even if it's on another disk.
+    folder.evidence.outside_link = broken_link_out_of([top, entries[0].place], files) catch e {
+      return failed_look(e)
+    }
   }
 
   :seen(snapshot(entries, taken, open_file: none))
@@ -154,8 +163,8 @@ fn children_of(top: Str, folder: Entry) -> List<Entry> {
   for child in io.list(path_to(folder.place)) {
     name = if folder.name.is_empty() { child.name } else { "{folder.name}/{child.name}" }
     var entry = Entry { name, place: "{folder.place}/{child.name}", stat: child.stat }
-    if entry.stat.kind is :link {
-      entry.stat = target_of(entry.place) else continue
+    if entry.stat.kind is :link and target_of(entry.place) is some(target) {
+      entry.stat = target
       if entry.stat.kind is not :file | :folder { continue }
       entry.link = entry.place
       entry.place = io.real_path(path_to(entry.place))
@@ -164,7 +173,7 @@ fn children_of(top: Str, folder: Entry) -> List<Entry> {
       if is_within(top, entry.place) or is_within(folder.place, entry.place) { continue }
     }
 
-    if entry.stat.kind is :file | :folder { children.push(entry) }
+    if entry.stat.kind is :file | :folder | :link { children.push(entry) }
   }
 
   children
@@ -175,6 +184,56 @@ fn target_of(link: Str) -> io.Stat? {
   io.stat(path_to(link)) catch io.Error { reason: :invalid, .. } { none }
 }
 
+// Returns the name of the first broken link that points into none of these folders.
+fn broken_link_out_of(folders: [Str], files: [Entry]) -> Text? {
+  for entry in files {
+    if entry.stat.kind is not :link { continue }
+    end = where_link_points(entry.place) else continue
+    if not folders.any(folder => is_within(end, folder)) { return entry.name }
+  }
+
+  none
+}
+
+// Returns the real path that a link's target would have, or none if it goes round in a circle. The
+// way there may pass through other links, and those may be broken too.
+fn where_link_points(link: Str) -> Text? {
+  var place = "", links = 0, names = steps_of(link)
+  while names.pop() is some(name) {
+    next = "{place}/{name}"
+    if name == ".." {
+      place.truncate(place.cut_last('/').0.size)
+    } else if is_link(next) {
+      links += 1
+      if links > max_links { return none }
+      target = system.decode_file_name(file_details.link_target(path_to(next)))
+      if target.starts_with("/") { place.clear() }
+      names.append(steps_of(target))
+    } else {
+      place = next
+    }
+  }
+
+  place
+}
+
+// Returns the names in a path, last first.
+fn steps_of(path: Str) -> List<Text> {
+  path.split('/').filter(name => name is not "" | ".").map(name => copy name).reversed()
+}
+
+// A name that's too long for any file is :invalid.
+fn is_link(place: Str) -> Bool {
+  found = file_details.metadata(
+    path_to(place),
+    follow: false,
+  ) catch io.Error { reason: :invalid, .. } {
+    none
+  }
+
+  found?.kind == :link
+}
+
 // Both paths have to be real ones.
 fn is_within(place: Str, folder: Str) -> Bool {
   folder == "/" or "{place}/".starts_with("{folder}/")
@@ -183,6 +242,7 @@ fn is_within(place: Str, folder: Str) -> Bool {
 fn snapshot(entries: [Entry], taken: Moment, take open_file: Text?) -> Snapshot {
   var hash = sha256.Sha256.new(), last_write = entries[0].stat.modified
   for entry in entries {
+    if entry.stat.kind is :link { continue }
     hash.add("{entry.name}\0{entry.stat.size} {entry.stat.modified} {entry.stat.inode}\0")
     if entry.stat.modified > last_write { last_write = entry.stat.modified }
   }
@@ -209,7 +269,7 @@ fn own_files(entries: [Entry], cell: Int, owners: Owners) -> List<Entry> {
     is_foreign = (entry.name.cut_last('/') is (parent, some(_)) and foreign_folders.has(parent))
       or (owners.get(entry.place) is some(cells) and not cells.has(cell))
     if entry.stat.kind is :folder and is_foreign { foreign_folders.add(entry.name) }
-    if entry.stat.kind is :file and not is_foreign { files.push(entry) }
+    if entry.stat.kind is not :folder and not is_foreign { files.push(entry) }
   }
 
   files
@@ -218,7 +278,7 @@ fn own_files(entries: [Entry], cell: Int, owners: Owners) -> List<Entry> {
 fn evidence_in(files: [Entry], criteria: Criteria) -> Evidence {
   var evidence = Evidence {}
   for entry in files {
-    if entry.stat.size == 0 { continue }
+    if entry.stat.kind is :link or entry.stat.size == 0 { continue }
     evidence.add_file(criteria, entry.name)
     if criteria.is_log(entry.name) {
       var search = logs.Search.new(criteria.words())

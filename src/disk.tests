@@ -285,3 +285,25 @@ test "links that end nowhere, in whatever way, are as good as no links" {
 
   expect observe_while(() => {}) == before
 }
+
+fn outside_links() -> List<Text?> { evidence_now().map(evidence => evidence.outside_link) }
+
+test "a broken link out of the sweep is found at any depth, but not in a linked run" {
+  file_details.make_symlink("../../../node7", at: "sweep/V1/out/frames")
+  file_details.make_symlink("../V1", at: "sweep/V2/restart")
+  expect outside_links() == ["out/frames", none]
+}
+
+test "a run on a scratch disk can miss a file in its own folder" {
+  file_details.make_symlink("/here/scratch/run", at: "sweep/V4")
+  file_details.make_symlink("gone.csv", at: "scratch/run/latest.csv")
+  expect outside_links() == [none, none, none]
+  file_details.make_symlink("../gone.csv", at: "scratch/run/other.csv")
+  expect outside_links() == [none, none, "other.csv"]
+}
+
+test "a link to a name that no file could have is a missing file" {
+  before = observe_while(() => {})
+  file_details.make_symlink(path_to("x".repeat(300)), at: "sweep/V1/long")
+  expect observe_while(() => {}) == before
+}

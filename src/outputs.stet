@@ -26,12 +26,13 @@ pub data Criteria {
 }
 
 // What one run's files show. `outputs` has the expected patterns that they match, or if there are
-// none, their kinds.
+// none, their kinds. `outside_link` is a broken link that points outside the sweep.
 pub data Evidence {
   has_content: Bool = false,
   outputs: Set<Text> = Set(),
   crash: Text? = none,
   has_success_word: Bool = false,
+  outside_link: Text? = none,
 }
 
 pub fn Criteria.is_log(self, file: Str) -> Bool { @logs.any(pattern => matches(pattern, file)) }

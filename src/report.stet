@@ -80,7 +80,8 @@ fn rerun_lines(survey: Survey) -> List<Text> {
 pub fn left_alone_lines(survey: Survey) -> List<Text> {
   var lines = List<Text>()
   for folder in survey.folders {
-    if not folder.cells.is_empty() and why_left_alone(folder.activity) is some(reason) {
+    activity = folder.judged_activity(survey.criteria, survey.expectation)
+    if not folder.cells.is_empty() and why_left_alone(activity) is some(reason) {
       lines.push("{folder.name}: {reason}")
     }
   }

@@ -46,6 +46,14 @@ pub spec fn Folder.has_finished(self, criteria: Criteria, required: [Text]) -> B
   @activity is :quiet and not @is_stray and criteria.are_met(@evidence, required)
 }
 
+// What the folder lacks may be on a disk that this machine doesn't see, and nothing shows a crash.
+pub spec fn Folder.may_be_elsewhere(self, criteria: Criteria, required: [Text]) -> Bool {
+  not @is_stray
+    and @evidence.outside_link is not none
+    and @evidence.crash is none
+    and not criteria.are_met(@evidence, required)
+}
+
 // A run's state, as NOTES.md gives it. This mustn't use `Folder.state` or the ranks, which it
 // checks.
 pub spec fn true_state(
@@ -62,7 +70,10 @@ pub spec fn true_state(
     each.cells.has(cell) and each.has_finished(criteria, required)
   } {
     :done
-  } else if any each in folders { each.cells.has(cell) and each.activity is :unknown(_) } {
+  } else if any each in folders {
+    each.cells.has(cell)
+      and (each.activity is :unknown(_) or each.may_be_elsewhere(criteria, required))
+  } {
     :unreadable
   } else if any each in folders { each.cells.has(cell) and not each.is_stray } {
     :failed
@@ -84,7 +95,7 @@ pub type Survey {
 
   // A run that may still be growing is never rerun, whatever its other folders look like.
   claim every folder in @folders {
-    if folder.activity is not :quiet {
+    if folder.activity is not :quiet or folder.may_be_elsewhere(@criteria, @expectation.required) {
       every cell in folder.cells { not @rerun.has(cell) }
     }
   }
@@ -106,7 +117,9 @@ pub type Survey {
     @rerun.has(cell)
       == (0 <= cell < @grid.cell_count and every folder in @folders {
         if folder.cells.has(cell) {
-          folder.activity is :quiet and not folder.has_finished(@criteria, @expectation.required)
+          folder.activity is :quiet
+            and not folder.has_finished(@criteria, @expectation.required)
+            and not folder.may_be_elsewhere(@criteria, @expectation.required)
         }
       })
   }
@@ -129,6 +142,7 @@ pub proof fn good_work_is_never_redone(survey: Survey, folder: Folder, run: [Rea
   require survey.grid.is_cell_for(cell, run) and survey.rerun.has(cell)
   claim folder.activity is :quiet
   claim not survey.criteria.are_met(folder.evidence, survey.expectation.required)
+  claim folder.evidence.outside_link is none or folder.evidence.crash is not none
 
   prove survey.grid.has_run(run)
 
@@ -157,9 +171,17 @@ pub fn Survey.of(take grid: Grid, take folders: List<Folder>, criteria: Criteria
   Survey { grid, folders, criteria, expectation, states, rerun: holes_in(is_hole), regions: cover }
 }
 
+// A folder that looks stopped and unfinished may be growing behind a link that's broken here.
+pub fn Folder.judged_activity(self, criteria: Criteria, expectation: Expectation) -> Activity {
+  link = @evidence.outside_link else return @activity
+  if @is_stray or @activity is not :quiet or @evidence.crash is not none { return @activity }
+  if criteria.failure(@evidence, expectation.required) is none { return :quiet }
+  :unknown("{link} is a broken link that points outside the sweep")
+}
+
 // Returns what this folder alone says about its cells.
 fn Folder.state(self, criteria: Criteria, expectation: Expectation) -> State {
-  match @activity {
+  match @judged_activity(criteria, expectation) {
     :changed | :open(_) | :recent(_) => :running
     :unknown(_) => :unreadable
     :quiet if @is_stray => :missing
