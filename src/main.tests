@@ -425,3 +425,13 @@ test "a run is rerun past a link that leads out of sight only if it crashed" wit
     expect result.stderr.contains("V30_d1: can't be examined, drop.csv") == (expected_code == 3)
   })
 }
+
+test "a growing run isn't rerun because the pattern cuts its last value short" with scenarios {
+  with_sweep("V20_d1.4710", () => {
+    finish("V20_d1.5.4711", log: "diverged\n")
+    wait(1h)
+    finish("V20_d1.5")
+    result = list(`--pattern V{V}_d{d}.*`)
+    expect result.stdout == header and result.exit_code == 3
+  })
+}
