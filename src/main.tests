@@ -2,6 +2,7 @@
 import file_details
 import system
 import server/scenarios { CommandResult, main_host, run_command, start_command, wait, write_file }
+import ./pattern { Pattern }
 import ./survey { State }
 
 // Runs a scene an hour after these folders, in "sweep", got a finished run's files.
@@ -433,5 +434,39 @@ test "a growing run isn't rerun because the pattern cuts its last value short" w
     finish("V20_d1.5")
     result = list(`--pattern V{V}_d{d}.*`)
     expect result.stdout == header and result.exit_code == 3
+  })
+}
+
+type Hindrance = growing | denied | out_of_sight
+
+// Makes a folder that hasn't finished, and mustn't be rerun. The others have settled by then.
+fn hinder(name: Str, hindrance: Hindrance) {
+  log = "sweep/{name}/solver.log"
+  write_file(log, "step 1\n")
+  if hindrance is :denied { main_host().edit_disk(disk => disk.denied.push(log)) }
+  if hindrance is :out_of_sight { link("sweep/{name}/drop.csv", "/node7/drop.csv") }
+  wait(1h)
+  if hindrance is :growing { write_file(log, "step 2\n") }
+}
+
+test "a folder with no job's number yet holds back its run, however it's read" with scenarios {
+  (before, after) = each(("", ".*"), ("", "p*"), ("", "e*"), ("*.", ""), ("*-", ""), ("*.", ".*"))
+  (bare, form) = (Pattern.parse(`{V}V_d{d}`), Pattern.parse(before + `{V}V_d{d}` + after))
+  spellings = ["1.5", "2p5", "-4.5e-6"]
+  own = [0, 1].map(_ => Text(spellings[each(0..3)]))
+  name = bare.fill(own)
+
+  // A folder that doesn't fit is never judged, so a broken link doesn't make it unreadable.
+  does_fit = form.read(name) is not none
+  hindrance = if does_fit { each(Hindrance.all) } else { :growing }
+  with_sweep("", () => {
+    for voltage in spellings {
+      for nozzle in spellings { finish(form.fill([voltage, nozzle], "job"), log: "fatal") }
+    }
+
+    hinder(name, hindrance)
+    rows = list("--expect drop.csv --pattern {form.text()}").stdout
+    expect not rows.contains(",{form.fill(own, "job")},")
+    if does_fit { expect rows.count(",failed,") == 8 }
   })
 }
