@@ -20,6 +20,7 @@
 - A region is an unbroken range of values for each setting. Regions may overlap, so their counts may add up to more than the rerun list. None is covered by the others, and none includes a running or unreadable run.
 - If several folders have the same settings, the run is running if any of them is, or else done if any is, or else unreadable if any is, or else failed.
 - A folder whose name doesn't fit the pattern is listed, and never makes a run done or failed. But while it's growing or unreadable, it keeps off the rerun list each run whose values are all in its name, as `V20_d25_retry` does. Signs are ignored there, and a `p` counts both as a decimal point and as a letter. What was added before or after the pattern may look like more of a number, so `V20_d1.8Xk` counts as both `d1.8` and `d1`.
+- A folder that fits by cutting a number short, as `V20_d1.5` fits `V{V}_d{d}.*` with d = 1, is judged as it's read. But while it's growing or unreadable, it also keeps off the list the run that the whole number names. The cut may be at either end. Another setting's value is never part of the number, and nor is a lone dash or dot before it, unless that starts the name.
 - The grid comes from the folders that are there at the start. One that appears or goes during the survey counts as running. If it brings a new value, it's treated as one that doesn't fit.
 - Values are exact decimals, so 0.3 and 0.30000000000000004 differ. Units aren't converted, a comma isn't a decimal point, and an exponent has at most three digits.
 - In an inferred pattern, the dash in `V-20` is a separator, unless other names have none there. The dot in `V.20` is a decimal point. The `p` in `3p5` is a decimal point, unless settings are run together, as in `v20p3n25`.

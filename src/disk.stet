@@ -90,9 +90,9 @@ pub fn observe(
 fn owners_of(top: Str, folders: [Folder]) -> Owners {
   var owners = Map<Text, List<Int>>()
   for folder in folders {
-    if folder.is_stray { continue }
+    cell = folder.own_cell else continue
     place = io.real_path(path_to("{top}/{folder.name}")) catch _ { continue }
-    owners.get_or_insert(place, []).extend(folder.cells)
+    owners.get_or_insert(place, []).push(cell)
   }
 
   owners
@@ -101,8 +101,8 @@ fn owners_of(top: Str, folders: [Folder]) -> Owners {
 fn first_look(top: Str, edit folder: Folder, owners: Owners, criteria: Criteria) -> Look {
   taken = Clock.now()
   entries = entries_of(top, folder.name) catch e { return failed_look(e) }
-  if not folder.is_stray {
-    files = own_files(entries, folder.cells[0], owners)
+  if folder.own_cell is some(cell) {
+    files = own_files(entries, cell, owners)
     folder.evidence = evidence_in(files, criteria) catch e { return failed_look(e) }
 
     // A run's own folder is part of the sweep, even if it's on another disk.

@@ -155,6 +155,38 @@ pub fn Grid.cell_of(self, name: Str) -> Int? {
   regions.cell_at(@sizes, positions)
 }
 
+// Returns the cells that a name which fits might be a run of, if the pattern cut its numbers short.
+pub fn Grid.cells_if_uncut(self, name: Str) -> List<Int> {
+  claim every cell: Int {
+    result.has(cell) == (@pattern.read_uncut(name) is some(choices) and @is_among(cell, choices))
+  }
+
+  choices = @pattern.read_uncut(name) else return []
+  regions.cells_among(@sizes, List.filled_by(@axes.size, at => @axes[at].positions_of(choices[at])))
+}
+
+spec fn Grid.is_among(self, cell: Int, choices: [List<Number>]) -> Bool {
+  0 <= cell < @cell_count
+    and choices.size == @axes.size
+    and every at, position in regions.point_of(@sizes, cell) {
+      choices[at].has(@axes[at].values[position].value)
+    }
+}
+
+fn Axis.positions_of(self, values: [Number]) -> List<Int> {
+  proved require are_rising(@values)
+  claim every at: Int {
+    result.has(at) == (@values.get(at) is some(each) and values.has(each.value))
+  }
+
+  var positions = List<Int>()
+  for value in values {
+    if @position_of(value) is some(position) { positions.push_unique(position) }
+  }
+
+  positions
+}
+
 // Returns every value that a name might be giving, without signs. The pattern finds some that the
 // name alone doesn't show, such as the 3.5 in v20p3p5_retry.
 fn Grid.magnitudes_in(self, name: Str) -> List<Number> {

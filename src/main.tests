@@ -470,3 +470,11 @@ test "a folder with no job's number yet holds back its run, however it's read" w
     if does_fit { expect rows.count(",failed,") == 8 }
   })
 }
+
+test "a folder that has stopped is only judged as it's read" with scenarios {
+  with_sweep("", () => {
+    finish("V20_d1.5", log: each("End", "fatal"))
+    rows = list(`--settle 0s --pattern V{V}_d{d}.* --also d=1.5`).stdout
+    expect rows.ends_with("\n20,1.5,missing,V20_d1.5.,\n")
+  })
+}

@@ -96,9 +96,48 @@ pub fn Pattern.read(self, name: Str) -> List<Reading>? {
       and every each in found { Number.read(each.spelling) == each.value }
   }
 
-  var tried = Set<(Size, Size)>()
-  read_parts(@parts, name, edit tried)
+  var progress = Progress {}
+  read_parts(@parts, name, edit progress)
 }
+
+// Returns each setting's value, along with any longer number that it was cut from to make the name
+// fit, as d{d}.* cuts 1 from 1.5. Another setting's value is never part of such a number.
+pub fn Pattern.read_uncut(self, name: Str) -> List<List<Number>>? {
+  claim if result is some(found) { found.size == @parts.count(part => part is :setting(_)) }
+
+  var progress = Progress {}
+  readings = try read_parts(@parts, name, edit progress)
+  ends = progress.bytes_after.map(after => name.size - after)
+  starts = List.filled_by(readings.size, at => ends[at] - readings[at].spelling.size)
+  List.filled_by(readings.size, at => {
+    before = name[(if at == 0 { 0 } else { ends[at - 1] })..starts[at]]
+    after = name[ends[at]..(if at == readings.size - 1 { name.size } else { starts[at + 1] })]
+    [readings[at].value] + numbers_around(before, readings[at].spelling, after, is_first: at == 0)
+  })
+}
+
+const number_chars = ascii_set("0123456789+-.pPeE")
+
+// Returns the numbers that a spelling makes by taking in more digits from beside it. A dash or a
+// dot alone is a separator, unless it starts the name.
+fn numbers_around(before: Str, spelling: Str, after: Str, is_first: Bool) -> List<Number> {
+  left = before[before.trim_end_chars(number_chars).size..]
+  right = after[..after.skip(0, number_chars)]
+  var numbers = List<Number>()
+  for start in cuts_in(left) {
+    for end in cuts_in(right) {
+      (head, tail) = (left[start..], right[..end])
+      starts_name = is_first and head == before and not head.is_empty()
+      if starts_name or has_digit(head) or has_digit(tail) {
+        numbers.push(Number.read("{head}{spelling}{tail}") else continue)
+      }
+    }
+  }
+
+  numbers
+}
+
+fn has_digit(text: Str) -> Bool { text.bytes.any(byte => byte.is_digit()) }
 
 // Returns the values from each part of a name that fits, such as the 20V_3us in .20V_3us.tmp. What
 // was added may look like more of a number, so V20_d1.8Xk gives both 1.8 and 1.
@@ -127,11 +166,15 @@ fn cuts_in(name: Str) -> List<Size> {
   cuts
 }
 
-// How many parts and bytes were left at each try. Without this, many stars or dots take exponential
-// time.
-type Tried = Set<(Size, Size)>
+type Progress {
+  // How many parts and bytes were left at each try. Without this, many stars or dots take
+  // exponential time.
+  tried: Set<(Size, Size)> = Set(),
+  // Once the name has fitted, how many bytes follow each value.
+  bytes_after: List<Size> = [],
+}
 
-fn read_parts(parts: [Part], name: Str, edit tried: Tried) -> List<Reading>? {
+fn read_parts(parts: [Part], name: Str, edit progress: Progress) -> List<Reading>? {
   claim if result is some(found) {
     makes_name(parts, found, name)
       and every each in found { Number.read(each.spelling) == each.value }
@@ -139,14 +182,14 @@ fn read_parts(parts: [Part], name: Str, edit tried: Tried) -> List<Reading>? {
 
   first = parts.first() else return if name.is_empty() { [] } else { none }
   match first {
-    :literal(text) => read_parts(parts[1..], try name.strip_prefix(text), edit tried)
-    :setting(_) => read_after_value(parts[1..], name, edit tried)
-    :anything => read_after_skipping(parts[1..], name, edit tried)
+    :literal(text) => read_parts(parts[1..], try name.strip_prefix(text), edit progress)
+    :setting(_) => read_after_value(parts[1..], name, edit progress)
+    :anything => read_after_skipping(parts[1..], name, edit progress)
   }
 }
 
 // Takes the longest value that lets the rest fit, such as the 1 in 1.4711 if a dot has to follow.
-fn read_after_value(parts: [Part], name: Str, edit tried: Tried) -> List<Reading>? {
+fn read_after_value(parts: [Part], name: Str, edit progress: Progress) -> List<Reading>? {
   claim if result is some(found) {
     found.first() is some(reading)
       and name.starts_with(reading.spelling)
@@ -156,8 +199,9 @@ fn read_after_value(parts: [Part], name: Str, edit tried: Tried) -> List<Reading
 
   for end in number.possible_ends(name, p_is_point: not starts_with_p(parts)) {
     value = Number.read(name[..end]) else continue
-    if not tried.add((parts.size, name.size - end)) { continue }
-    later = read_parts(parts, name[end..], edit tried) else continue
+    if not progress.tried.add((parts.size, name.size - end)) { continue }
+    later = read_parts(parts, name[end..], edit progress) else continue
+    progress.bytes_after.insert(0, name.size - end)
     return [Reading { value, spelling: name[..end] }] + later
   }
 
@@ -165,16 +209,16 @@ fn read_after_value(parts: [Part], name: Str, edit tried: Tried) -> List<Reading
 }
 
 // Skips as little of the name as it can.
-fn read_after_skipping(parts: [Part], name: Str, edit tried: Tried) -> List<Reading>? {
+fn read_after_skipping(parts: [Part], name: Str, edit progress: Progress) -> List<Reading>? {
   claim if result is some(found) {
     (any skipped in 0..=name.size { makes_name(parts, found, name.bytes[skipped..]) })
       and every each in found { Number.read(each.spelling) == each.value }
   }
 
   var rest = name
-  while not tried.has((parts.size, rest.size)) {
-    tried.add((parts.size, rest.size))
-    if read_parts(parts, rest, edit tried) is some(readings) { return readings }
+  while not progress.tried.has((parts.size, rest.size)) {
+    progress.tried.add((parts.size, rest.size))
+    if read_parts(parts, rest, edit progress) is some(readings) { return readings }
     (_, char_size) = try rest.bytes.decode_char(0)
     rest = rest[char_size..]
   }

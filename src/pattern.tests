@@ -89,3 +89,22 @@ test "many dots don't take forever" {
   pattern = List.filled_by(60, at => "\{s{at}}.").join("")
   expect values("{pattern}x", "1.".repeat(100)) is none
 }
+
+fn uncut(pattern: Str, name: Str) -> Text? {
+  choices = try Pattern.parse(pattern).read_uncut(name)
+  choices.map(numbers => numbers.map(value => value.text()).join("|")).join(" ")
+}
+
+test "a value that was cut short comes with the numbers that it was cut from" {
+  expect uncut(`V{V}_d{d}.*`, "V1_d1.5") == "1 1|1.5"
+  expect uncut(`*.{V}V`, "é-1.5V") == "5|-1.5|1.5"
+  expect uncut(`*-{V}V`, "-20V") == "20|-20"
+  expect uncut(`V{V}.*`, "V1.5e3x") == "1|1.5|1500"
+}
+
+test "a separator, another setting or a number that stands apart wasn't cut off" {
+  expect uncut(`V{V}_d{d}.*`, "V20_d1.5.4711") == "20 1.5"
+  expect uncut(`V-{V}_d.{d}`, "V-20_d.5") == "20 5"
+  expect uncut(`v{v}p{p}`, "v2p5") == "2 5"
+  expect uncut(`run*_V{V}`, "run30_V20") == "20"
+}

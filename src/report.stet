@@ -101,5 +101,5 @@ fn why_left_alone(activity: Activity) -> Text? {
 }
 
 pub fn stray_lines(survey: Survey) -> List<Text> {
-  survey.folders.filter(folder => folder.is_stray).map(folder => folder.name)
+  survey.folders.filter(folder => folder.is_stray()).map(folder => folder.name)
 }

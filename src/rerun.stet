@@ -27,9 +27,10 @@ data Failure { folder: Text, reason: Text }
 fn failures_by_cell(survey: Survey) -> Map<Int, Failure> {
   var failures = Map<Int, Failure>()
   for folder in survey.folders {
-    if folder.is_stray or failures.has(folder.cells[0]) { continue }
+    cell = folder.own_cell else continue
+    if failures.has(cell) { continue }
     reason = survey.criteria.failure(folder.evidence, survey.expectation.required) else continue
-    failures[folder.cells[0]] = Failure { folder: folder.name, reason }
+    failures[cell] = Failure { folder: folder.name, reason }
   }
 
   failures

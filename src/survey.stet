@@ -14,22 +14,27 @@ pub table State | rank: Int | is_hole: Bool {
   unreadable    | 2         | false
 }
 
-// A stray is a folder whose name doesn't fit. It can't be judged, but it has the cells that it may
-// be a run of, so that they aren't rerun while it's growing. Any other folder has just its own.
+// A folder is only judged as a run of its own cell, but none of `cells` is rerun while it's
+// growing. Those are all that it may be a run of, including its own.
 pub data Folder {
   name: Text,
-  is_stray: Bool,
+  own_cell: Int?,
   cells: List<Int>,
   activity: Activity,
   evidence: Evidence,
 }
 
+// A stray is a folder whose name doesn't fit, so it can't be judged.
+pub fn Folder.is_stray(self) -> Bool { @own_cell is none }
+
 // Whether the folder has the cells that its name gives.
 pub spec fn Folder.is_placed_in(self, grid: Grid) -> Bool {
   if grid.pattern.read(@name) is some(run) and grid.has_run(run) {
-    not @is_stray and @cells is [own] and grid.is_cell_for(own, run)
+    @own_cell is some(own) and grid.is_cell_for(own, run) and every cell: Int {
+      @cells.has(cell) == (cell == own or grid.cells_if_uncut(@name).has(cell))
+    }
   } else {
-    @is_stray and @cells == grid.cells_suggested_by(@name)
+    @is_stray() and @cells == grid.cells_suggested_by(@name)
   }
 }
 
@@ -37,18 +42,24 @@ pub spec fn Folder.is_placed_in(self, grid: Grid) -> Bool {
 pub fn Folder.unseen(name: Str, grid: Grid) -> Folder {
   claim result.name == name and result.is_placed_in(grid) and result.activity is :changed
 
-  cell = grid.cell_of(name)
-  cells: List<Int> = if cell is some(own) { [own] } else { grid.cells_suggested_by(name) }
-  Folder { name, is_stray: cell is none, cells, activity: :changed, evidence: Evidence {} }
+  own_cell = grid.cell_of(name)
+  var cells = if own_cell is none {
+    grid.cells_suggested_by(name)
+  } else {
+    grid.cells_if_uncut(name)
+  }
+
+  if own_cell is some(own) { cells.push_unique(own) }
+  Folder { name, own_cell, cells, activity: :changed, evidence: Evidence {} }
 }
 
 pub spec fn Folder.has_finished(self, criteria: Criteria, required: [Text]) -> Bool {
-  @activity is :quiet and not @is_stray and criteria.are_met(@evidence, required)
+  @activity is :quiet and not @is_stray() and criteria.are_met(@evidence, required)
 }
 
 // What the folder lacks may be on a disk that this machine doesn't see, and nothing shows a crash.
 pub spec fn Folder.may_be_elsewhere(self, criteria: Criteria, required: [Text]) -> Bool {
-  not @is_stray
+  not @is_stray()
     and @evidence.outside_link is not none
     and @evidence.crash is none
     and not criteria.are_met(@evidence, required)
@@ -67,7 +78,7 @@ pub spec fn true_state(
   } {
     :running
   } else if any each in folders {
-    each.cells.has(cell) and each.has_finished(criteria, required)
+    each.own_cell == cell and each.has_finished(criteria, required)
   } {
     :done
   } else if any each in folders {
@@ -75,7 +86,7 @@ pub spec fn true_state(
       and (each.activity is :unknown(_) or each.may_be_elsewhere(criteria, required))
   } {
     :unreadable
-  } else if any each in folders { each.cells.has(cell) and not each.is_stray } {
+  } else if any each in folders { each.own_cell == cell } {
     :failed
   } else {
     :missing
@@ -103,7 +114,7 @@ pub type Survey {
   // Nor is a run that has finished in any folder.
   claim every folder in @folders {
     if folder.has_finished(@criteria, @expectation.required) {
-      every cell in folder.cells { not @rerun.has(cell) }
+      folder.own_cell is some(cell) and not @rerun.has(cell)
     }
   }
 
@@ -118,7 +129,8 @@ pub type Survey {
       == (0 <= cell < @grid.cell_count and every folder in @folders {
         if folder.cells.has(cell) {
           folder.activity is :quiet
-            and not folder.has_finished(@criteria, @expectation.required)
+            and not (folder.own_cell == cell
+              and folder.has_finished(@criteria, @expectation.required))
             and not folder.may_be_elsewhere(@criteria, @expectation.required)
         }
       })
@@ -146,7 +158,7 @@ pub proof fn good_work_is_never_redone(survey: Survey, folder: Folder, run: [Rea
 
   prove survey.grid.has_run(run)
 
-  grid.one_cell_for_each_run(survey.grid, folder.cells[0], run, cell, run)
+  if folder.own_cell is some(own) { grid.one_cell_for_each_run(survey.grid, own, run, cell, run) }
 }
 
 pub fn Survey.of(take grid: Grid, take folders: List<Folder>, criteria: Criteria) -> Survey {
@@ -154,7 +166,7 @@ pub fn Survey.of(take grid: Grid, take folders: List<Folder>, criteria: Criteria
   claim identical(result.grid, grid) and identical(result.folders, folders)
   claim identical(result.criteria, criteria)
 
-  stopped = folders.filter(folder => not folder.is_stray and folder.activity is :quiet)
+  stopped = folders.filter(folder => not folder.is_stray() and folder.activity is :quiet)
   expectation = criteria.expectation(stopped.map(folder => folder.evidence))
 
   var states = List.filled(grid.cell_count, State.missing)
@@ -163,7 +175,12 @@ pub fn Survey.of(take grid: Grid, take folders: List<Folder>, criteria: Criteria
       states[cell] == true_state(cell, folders[..at], criteria, expectation.required)
     }
 
-    raise(edit states, folder.cells, folder.state(criteria, expectation))
+    state = folder.state(criteria, expectation)
+    if state is :running | :unreadable {
+      raise(edit states, folder.cells, state)
+    } else if folder.own_cell is some(cell) {
+      raise(edit states, [cell], state)
+    }
   }
 
   is_hole = states.map(state => state.is_hole)
@@ -174,7 +191,7 @@ pub fn Survey.of(take grid: Grid, take folders: List<Folder>, criteria: Criteria
 // A folder that looks stopped and unfinished may be growing behind a link that's broken here.
 pub fn Folder.judged_activity(self, criteria: Criteria, expectation: Expectation) -> Activity {
   link = @evidence.outside_link else return @activity
-  if @is_stray or @activity is not :quiet or @evidence.crash is not none { return @activity }
+  if @is_stray() or @activity is not :quiet or @evidence.crash is not none { return @activity }
   if criteria.failure(@evidence, expectation.required) is none { return :quiet }
   :unknown("{link} is a broken link that points outside the sweep")
 }
@@ -184,7 +201,7 @@ fn Folder.state(self, criteria: Criteria, expectation: Expectation) -> State {
   match @judged_activity(criteria, expectation) {
     :changed | :open(_) | :recent(_) => :running
     :unknown(_) => :unreadable
-    :quiet if @is_stray => :missing
+    :quiet if @is_stray() => :missing
     :quiet => if criteria.failure(@evidence, expectation.required) is none {
       :done
     } else {
