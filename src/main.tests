@@ -478,3 +478,80 @@ test "a folder that has stopped is only judged as it's read" with scenarios {
     expect rows.ends_with("\n20,1.5,missing,V20_d1.5.,\n")
   })
 }
+
+const at_once = "--settle 0s --watch 0s"
+
+fn write_logs(names: Str, log: Str) {
+  for name in names.words() { write_file("sweep/{name}/solver.log", log) }
+}
+
+test "a sweep isn't complete while the runs of another ink went unjudged" with scenarios {
+  with_sweep("", () => {
+    write_logs("V20_inkA V30_inkA V40_inkA V20_inkB", "End\n")
+    write_logs("V30_inkB", "diverged\n")
+    write_file("sweep/plots/a.png", "x")
+    expected = """
+      Grid of 3 runs:
+        named V\{V}_inkA
+        V = 20, 30, 40
+
+      Outcome:
+        3 done
+        each run is expected to have solver.log
+
+      Folders that don't fit the pattern:
+        V20_inkB
+        V30_inkB
+        plots
+
+      Worth checking:
+        Folders named like runs, but not judged: 2
+
+      """
+    expect run_command("sweep {at_once}") == CommandResult { exit_code: 4, stdout: expected }
+  })
+}
+
+test "unjudged folders are counted when there's something to rerun, too" with scenarios {
+  with_sweep("", () => {
+    write_logs("V20_inkA V20_inkB", "End\n")
+    write_logs("V30_inkA", "diverged\n")
+    expect list(at_once) == CommandResult {
+      exit_code: 1,
+      stdout: "V,state,folder,reason\n30,failed,V30_inkA,solver.log says 'diverged'\n",
+      stderr: "holes: V20_inkB: doesn't fit V\{V}_inkA\n"
+        + "holes: Folders named like runs, but not judged: 1\n",
+    }
+  })
+}
+
+test "a sweep isn't complete when most runs hold only their input" with scenarios {
+  with_sweep("", () => {
+    for name in ["V20", "V30", "V40"] { write_file("sweep/{name}/input.cfg", "x") }
+    write_file("sweep/V20/drop.csv", "1\n")
+    expected = """
+      Grid of 3 runs:
+        named V\{V}
+        V = 20, 30, 40
+
+      Outcome:
+        3 done
+        each run is expected to have input.cfg
+
+      Worth checking:
+        Under half of the runs have drop.csv. To say what they all need, use --expect
+
+      """
+    expect run_command("sweep {at_once}") == CommandResult { exit_code: 4, stdout: expected }
+  })
+}
+
+test "folders of plots, and other doubts, leave a sweep complete" with scenarios {
+  with_sweep("", () => {
+    write_logs(each("V20_d1 V30_d1", "V10_d1 V20_d1 V40_d1 V50_d1"), "End\n")
+    for name in ["plots", "plots20"] { write_file("sweep/{name}/a.png", "x") }
+    result = list(at_once)
+    expect result.exit_code == 0 and result.stdout == header
+    expect not result.stderr.contains("judged")
+  })
+}
