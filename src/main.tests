@@ -255,24 +255,27 @@ fn Attempt.name(self) -> Text {
 
 fn Attempt.mentions(self, step: Step) -> Bool { [@voltage.abs(), @nozzle].has(step.abs()) }
 
-// Returns the values and the state of each run in the grid, by the rules in NOTES.md.
-fn model_runs(attempts: [Attempt]) -> List<(Text, State)> {
+// `strays` are the folders that don't fit, but are named like this run.
+data ModelRun { values: Text, state: State, strays: List<Attempt> }
+
+// Returns each run in the grid, by the rules in NOTES.md.
+fn model_runs(attempts: [Attempt]) -> List<ModelRun> {
   fitting = attempts.filter(attempt => not attempt.is_stray)
   voltages = Set.of(fitting.map(attempt => attempt.voltage)).keys().sorted()
   nozzles = Set.of(fitting.map(attempt => attempt.nozzle)).keys().sorted()
-  var runs = List<(Text, State)>()
+  var runs = List<ModelRun>()
   for voltage in voltages {
     for nozzle in nozzles {
       own = fitting.filter(attempt => attempt.voltage == voltage and attempt.nozzle == nozzle)
       strays = attempts.filter(attempt => {
         attempt.is_stray
-          and not attempt.fate.has_stopped
           and (voltages.size == 1 or attempt.mentions(voltage))
           and (nozzles.size == 1 or attempt.mentions(nozzle))
       })
 
-      state = model_state((own + strays).map(attempt => attempt.fate))
-      runs.push(("{spelled(voltage)},{spelled(nozzle)}", state))
+      live_strays = strays.filter(attempt => not attempt.fate.has_stopped)
+      state = model_state((own + live_strays).map(attempt => attempt.fate))
+      runs.push(ModelRun { values: "{spelled(voltage)},{spelled(nozzle)}", state, strays })
     }
   }
 
@@ -288,8 +291,10 @@ fn model_state(fates: [Fate]) -> State {
 
 fn check_against_model(attempts: [Attempt]) {
   runs = model_runs(attempts)
-  holes = runs.filter(run => run.1 is :missing | :failed)
-  is_complete = runs.all(run => run.1 is :done)
+  holes = runs.filter(run => run.state is :missing | :failed)
+  strays = attempts.filter(attempt => runs.any(run => run.strays.has(attempt)))
+  unjudged = strays.count(stray => stray.fate.has_stopped)
+  must_wait = runs.any(run => run.state is not :done) or unjudged < strays.size
 
   // Strays could outvote the other names, and a dash in every name is taken for a separator.
   needs_pattern = attempts.any(each => each.is_stray) or attempts.all(each => each.voltage < 0)
@@ -310,10 +315,20 @@ fn check_against_model(attempts: [Attempt]) {
       }
     }
 
-    expected_code = if not holes.is_empty() { 1 } else if is_complete { 0 } else { 3 }
+    expected_code = if not holes.is_empty() {
+      1
+    } else if must_wait {
+      3
+    } else if unjudged > 0 {
+      4
+    } else {
+      0
+    }
+
     expect process.wait_for_exit(1m) == expected_code
     expect process.stdout().lines()[1..].map(row => row.split(',').list()[..3].join(","))
-      == holes.map(((values, state)) => "{values},{state.name}")
+      == holes.map(run => "{run.values},{run.state.name}")
+    expect process.stderr().ends_with("but not judged: {unjudged}\n") == (unjudged > 0)
   })
 }
 
@@ -553,5 +568,17 @@ test "folders of plots, and other doubts, leave a sweep complete" with scenarios
     result = list(at_once)
     expect result.exit_code == 0 and result.stdout == header
     expect not result.stderr.contains("judged")
+  })
+}
+
+test "a sweep isn't complete if some runs have an output and others don't" with scenarios {
+  started = each(1..=6)
+  with_sweep("", () => {
+    for run in 1..=6 {
+      write_file("sweep/V{run}/input.cfg", "x")
+      if run <= started { finish("V{run}") }
+    }
+
+    expect list(at_once).exit_code == if started == 6 { 0 } else if started >= 3 { 1 } else { 4 }
   })
 }
