@@ -1,12 +1,12 @@
 # Notes
 
 ## Open questions
+- **Is `plots20` named like a run, beside `V20_d1` and `V30_d1`?** It keeps `V20_d1` off the list while it grows, since a name may leave out a setting that never varies. So by the ticket's definition it is, but the ticket's own case has it exit 0. We follow the case, with one narrow exception: a name that leaves out such a setting isn't named like a run if it's just words that the pattern lacks and then one number. So `V20_retry` and `old_V20` count, but `retry20` doesn't. They all hold the run back while they grow. The alternative is exit 4 for `plots20` too.
 - **Should a broken link count in a folder that doesn't fit?** Only a folder that would fail is made unreadable by a link that points outside the sweep, and one that doesn't fit is never judged. So a `V30_retry` that's growing behind such a link doesn't keep `V30` off the list, once its own folder has settled. The alternative is to call it unreadable whatever else it holds.
 - **How long may a live run stay silent?** We assume 5 minutes, unless it has a file open for writing on this machine. A job that waits longer in a queue, with its folder already made, counts as failed. Only the scheduler could tell.
 - **What does a finished run leave behind?** The spec names no files. Unless told, the program expects the files that at least half of the runs have, and looks in the logs for a few words that mean a crash. A run that was cut short without a word, and left part of each file, is only caught with `--success`, as is one whose log a crash left starting with NULs. If no run ever started, they all have the same input files, and all count as done. The alternative is to insist on `--expect` or `--success`.
 - **Should a log's words be read in context?** They aren't, so "non-fatal" fails a run, and "not converged" satisfies `--success converged`. The alternative is a list of phrases to pass over, which depends on the solver.
 - **How are the folders named?** The spec gives no form, so it's inferred from the names, printed, and can be overridden. Two forms are misread. In `V20pw3p5d25`, the `p` is taken for a setting unless some names have none, so `3p5` and `3p50` differ. And `V20_d1.2`, meant as a second try of `V20_d1`, is a run with d = 1.2, so it doesn't keep `V20_d1` off the list while it grows.
-- **Should a folder that doesn't fit affect the exit code?** It's listed, but never judged, so a finished `V20_d25_retry` leaves its run on the rerun list. A setting has to be a number, so in a sweep of `V20_inkA` and `V20_inkB`, only one ink is surveyed, and the exit code can be 0 though runs of the other failed. The alternative is another code whenever a name with a number doesn't fit.
 
 ## Rules that must always hold
 1. A run whose files are still growing is never on the rerun list.
@@ -15,11 +15,13 @@
 4. Together, the regions cover all the missing and failed runs.
 5. Different spellings of one decimal value are one setting, and different values never are.
 6. A survey changes nothing in the result folders.
+7. Exit 0 means that every run is done, and no folder named like a run went unjudged.
 
 ## Other rules
 - A region is an unbroken range of values for each setting. Regions may overlap, so their counts may add up to more than the rerun list. None is covered by the others, and none includes a running or unreadable run.
 - If several folders have the same settings, the run is running if any of them is, or else done if any is, or else unreadable if any is, or else failed.
-- A folder whose name doesn't fit the pattern is listed, and never makes a run done or failed. But while it's growing or unreadable, it keeps off the rerun list each run whose values are all in its name, as `V20_d25_retry` does. Signs are ignored there, and a `p` counts both as a decimal point and as a letter. What was added before or after the pattern may look like more of a number, so `V20_d1.8Xk` counts as both `d1.8` and `d1`.
+- A folder whose name doesn't fit the pattern is listed, and never makes a run done or failed. But while it's growing or unreadable, it keeps off the rerun list each run whose values are all in its name, as `V20_d25_retry` does. It may leave out a setting that never varies. Signs are ignored there, and a `p` counts both as a decimal point and as a letter. What was added before or after the pattern may look like more of a number, so `V20_d1.8Xk` counts as both `d1.8` and `d1`.
+- A folder named like a run that's unreadable isn't known to have stopped. So it isn't in the count under "Worth checking", and makes the exit code 3, unless that's 1.
 - A folder that fits by cutting a number short, as `V20_d1.5` fits `V{V}_d{d}.*` with d = 1, is judged as it's read. But while it's growing or unreadable, it also keeps off the list the run that the whole number names. The cut may be at either end. Another setting's value is never part of the number, and nor is a lone dash or dot before it, unless that starts the name.
 - The grid comes from the folders that are there at the start. One that appears or goes during the survey counts as running. If it brings a new value, it's treated as one that doesn't fit.
 - Values are exact decimals, so 0.3 and 0.30000000000000004 differ. Units aren't converted, a comma isn't a decimal point, and an exponent has at most three digits.

@@ -29,12 +29,22 @@ Build it with `stet build -o holes`.
     Left alone:
       V35_pw3_nozzle25: running, solver.log is open for writing
 
-`holes sweep --list` prints just the rerun list, as CSV: a column for each setting, then `state`, `folder` and `reason`. The exit code is 0 if every run is done, 1 if some need a rerun, 3 if none do but some are running or unreadable, and 2 on an error.
+`holes sweep --list` prints just the rerun list, as CSV: a column for each setting, then `state`, `folder` and `reason`. The exit code is the same either way.
+
+| Code | Meaning |
+|-|-|
+| 0 | Every run is done, and no folder named like a run went unjudged. |
+| 1 | Some runs need a rerun. |
+| 2 | There was an error. |
+| 3 | None need a rerun, but a run, or a folder named like one, is running or unreadable. |
+| 4 | There's nothing to rerun or wait for, but someone should look. "Worth checking" says "Folders named like runs, but not judged" or "Under half of the runs have…". |
 
 ## The grid
 The form of the names is inferred, and the grid is every combination of the values in them. `20`, `20.0`, `020`, `+20`, `2e1` and `20p0` are one value. If the names have a serial number, a date or a suffix, give the form yourself, with `*` for any text. `--also` adds values that no run reached.
 
     holes sweep --pattern '*V{voltage}_pw{pulse}_nozzle{nozzle}*' --also voltage=40,45
+
+A folder that doesn't fit is **named like a run** if it has a run's values in its name, as `V30_inkB` does beside `V30_inkA`. While it's growing, it keeps that run off the list. Once it has stopped, it's counted under "Worth checking".
 
 A grid of over a million runs is taken for a misreading and refused, unless you raise `--max-runs`.
 

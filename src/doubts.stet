@@ -26,7 +26,23 @@ pub fn about(survey: Survey) -> List<Text> {
     doubts.push("Under half of the runs have {names}. To say what they all need, use --expect")
   }
 
+  unjudged = unjudged_count(survey)
+  if unjudged > 0 {
+    doubts.push("Folders named like runs, but not judged: {unjudged}")
+  }
+
   doubts
+}
+
+// Whether there's a doubt that could hide a failure, though every run is done.
+pub fn need_a_look(survey: Survey) -> Bool {
+  not survey.expectation.rare.is_empty() or unjudged_count(survey) > 0
+}
+
+fn unjudged_count(survey: Survey) -> Int {
+  survey.folders.count(
+    folder => folder.activity is :quiet and folder.is_named_like_run(survey.grid)
+  )
 }
 
 // A value that no run reached leaves no folder, but may show as a gap, as 30 does in 10, 20,

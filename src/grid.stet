@@ -205,6 +205,13 @@ pub fn Grid.cells_suggested_by(self, name: Str) -> List<Int> {
   regions.cells_among(@sizes, @axes.map(axis => axis.positions_suggested_by(magnitudes)))
 }
 
+// A name such as plots20 suggests V20_d1 if d never varies, but isn't named like that run.
+pub fn Grid.is_chance_match(self, name: Str) -> Bool {
+  magnitudes = @magnitudes_in(name)
+  naming.numbers_something_else(name, @pattern)
+    and @axes.any(axis => axis.values is [only] and not magnitudes.has(only.value.magnitude()))
+}
+
 spec fn Grid.is_suggested(self, cell: Int, magnitudes: [Number]) -> Bool {
   magnitudes.size > 0
     and 0 <= cell < @cell_count

@@ -18,7 +18,8 @@ import ./survey { Survey }
 type Word = Text where not it.is_blank(), "can't be blank"
 
 // Finds the missing and failed runs in a folder that has one subfolder for each run.
-// Exits with 0 if all are done, 1 if some need a rerun, 3 if none do yet, and 2 on an error.
+// Exits with 0 if all are done, 1 if some need a rerun, 3 if none do yet, 4 if there's nothing to
+// rerun or wait for but someone should look, and 2 on an error.
 data Options {
   folder: cli.File,
   list: Bool,                  // print only the rerun list, as CSV
@@ -96,19 +97,25 @@ fn Options.grid_for(self, names: [Text]) -> Grid {
 }
 
 fn exit_code(survey: Survey) -> u8 {
-  claim result is 0 | 1 | 3
-  claim (result == 0) == every state in survey.states { state is :done }
+  spec are_all_done = every state in survey.states { state is :done }
+  spec have_strays_stopped = every folder in survey.folders {
+    if folder.is_named_like_run(survey.grid) { folder.activity is :quiet }
+  }
+
+  claim result is 0 | 1 | 3 | 4
+  claim (result is 0 | 4) == (are_all_done and have_strays_stopped)
+  claim (result == 0)
+    == (are_all_done
+      and survey.expectation.rare.is_empty()
+      and every folder in survey.folders { not folder.is_named_like_run(survey.grid) })
   claim (result == 1) == any state in survey.states { state is :missing | :failed }
 
   // The first run on the list is a hole.
   prove if survey.rerun.first() is some(cell) { survey.states[cell] is :missing | :failed }
-  if not survey.rerun.is_empty() {
-    1
-  } else if survey.states.all(state => state is :done) {
-    0
-  } else {
-    3
-  }
+  if not survey.rerun.is_empty() { return 1 }
+  if survey.states.any(state => state is not :done) { return 3 }
+  if survey.folders.any(folder => folder.may_be_unfinished_run(survey.grid)) { return 3 }
+  if doubts.need_a_look(survey) { 4 } else { 0 }
 }
 
 fn run(options: Options) -> u8 {

@@ -59,6 +59,19 @@ pub fn magnitudes_in(name: Str) -> List<Number> {
   places.filter_map(place => Number.read(name[place.start..place.end])?.magnitude())
 }
 
+// Whether the name's only number comes last, after words that the pattern lacks, as in plots20.
+pub fn numbers_something_else(name: Str, form: Pattern) -> Bool {
+  [label, ""] = texts_around_numbers(name) else return false
+  (words, known) = (words_in(label), words_in(form.text()))
+  not words.is_empty() and not words.any(word => known.has(word))
+}
+
+const not_letters = ascii_set_where(c => not c.is_letter())
+
+fn words_in(text: Str) -> List<Text> {
+  text.split_in(not_letters).filter(word => not word.is_empty()).map(word => word.lower_ascii())
+}
+
 // Returns the text before each number, and then the text after the last.
 pub fn texts_around_numbers(name: Str) -> List<Text> {
   var texts = List<Text>(), done = 0

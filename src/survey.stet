@@ -27,6 +27,15 @@ pub data Folder {
 // A stray is a folder whose name doesn't fit, so it can't be judged.
 pub fn Folder.is_stray(self) -> Bool { @own_cell is none }
 
+pub fn Folder.is_named_like_run(self, grid: Grid) -> Bool {
+  @is_stray() and not @cells.is_empty() and not grid.is_chance_match(@name)
+}
+
+// Whether a stray has to be waited for, even if every run in the grid is done.
+pub fn Folder.may_be_unfinished_run(self, grid: Grid) -> Bool {
+  @activity is not :quiet and @is_named_like_run(grid)
+}
+
 // Whether the folder has the cells that its name gives.
 pub spec fn Folder.is_placed_in(self, grid: Grid) -> Bool {
   if grid.pattern.read(@name) is some(run) and grid.has_run(run) {

@@ -55,3 +55,23 @@ test "a cell is rerun if its folders are all bad or mere strays" (found: List<(C
     found.all(((at, kind)) => at != cell or kind is :bad | :quiet_stray)
   })
 }
+
+fn is_named_like_run(name: Str, runs: Str) -> Bool {
+  grid = grid_of(runs)
+  Folder.unseen(name, grid).is_named_like_run(grid)
+}
+
+test "a stray is named like a run if it could hold one back" {
+  for name in "V20_d1_retry V20_retry V20 old_v20 20 20_retry plots20_1".words() {
+    expect is_named_like_run(name, "V20_d1 V30_d1")
+  }
+
+  expect is_named_like_run("plots20", "V20 V30")
+  expect not is_named_like_run(each("V20_d1", "V25_d1_retry", "plots"), "V20_d1 V30_d1")
+}
+
+test "a chance match isn't named like a run, but still holds it back" {
+  name = each("plots20", "plots_20")
+  expect not is_named_like_run(name, "V20_d1 V30_d1")
+  expect Folder.unseen(name, grid_of("V20_d1 V30_d1")).cells == [0]
+}

@@ -49,5 +49,8 @@ ln -s / scratch/root
 echo End > "scratch/$(printf 'caf\351.log')"
 expect_rerun 1 V40_d1 --watch 0s --settle 0s
 
+# It finishes, but has an output that the others lack.
 finish scratch
+expect_rerun 4 '' --watch 0s --settle 0s
+rm scratch/caf*.log
 expect_rerun 0 '' --watch 0s --settle 0s
