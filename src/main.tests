@@ -582,3 +582,13 @@ test "a sweep isn't complete if some runs have an output and others don't" with 
     expect list(at_once).exit_code == if started == 6 { 0 } else if started >= 3 { 1 } else { 4 }
   })
 }
+
+test "a sweep isn't complete if a run with a new value starts during the survey" with scenarios {
+  with_sweep("V20 V30", () => {
+    process = start_command("sweep")
+    wait(1s)
+    write_logs("V40", "step 1\n")
+    expect process.wait_for_exit(1m) == 3
+    expect process.stdout().contains("Left alone:\n  V40: running, ")
+  })
+}
