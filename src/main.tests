@@ -592,3 +592,19 @@ test "a sweep isn't complete if a run with a new value starts during the survey"
     expect process.stdout().contains("Left alone:\n  V40: running, ")
   })
 }
+
+test "any folder that appears and fits is waited for, whichever values are new" with scenarios {
+  newcomer = "V{each("20", "20.0", "25", "-40")}_d{each("1", "3p5")}"
+  (is_run, code_without) = (each(true, false), each(0, 1, 4))
+  with_sweep("V20_d1 V20_d2 V30_d1", () => {
+    if code_without != 1 { finish("V30_d2") }
+    if code_without == 4 { finish("V30_d2_old") }
+    process = start_command("sweep --list --settle 0s")
+    wait(1s)
+    write_logs(if is_run { newcomer } else { "plots40" }, "step 1\n")
+    expect process.wait_for_exit(1m) == if is_run and code_without != 1 { 3 } else { code_without }
+    expect process.stdout()
+      == header + if code_without == 1 { "30,2,missing,V30_d2,\n" } else { "" }
+    expect process.stderr().contains(": running, ") == is_run
+  })
+}
