@@ -23,7 +23,7 @@
 - A folder whose name doesn't fit the pattern is listed, and never makes a run done or failed. But while it's growing or unreadable, it keeps off the rerun list each run whose values are all in its name, as `V20_d25_retry` does. It may leave out a setting that never varies. Signs are ignored there, and a `p` counts both as a decimal point and as a letter. What was added before or after the pattern may look like more of a number, so `V20_d1.8Xk` counts as both `d1.8` and `d1`.
 - A folder named like a run that's unreadable isn't known to have stopped. So it isn't in the count under "Worth checking", and makes the exit code 3, unless that's 1.
 - A folder that fits by cutting a number short, as `V20_d1.5` fits `V{V}_d{d}.*` with d = 1, is judged as it's read. But while it's growing or unreadable, it also keeps off the list the run that the whole number names. The cut may be at either end. Another setting's value is never part of the number, and nor is a lone dash or dot before it, unless that starts the name.
-- The grid comes from the folders that are there at the start. One that appears or goes during the survey counts as running. If it brings a new value, it's treated as one that doesn't fit.
+- The grid comes from the folders that are there at the start. One that appears or goes during the survey counts as running. If it brings a new value, it's treated as one that doesn't fit, but is always listed under "Left alone", and makes the exit code 3, unless that's 1.
 - Values are exact decimals, so 0.3 and 0.30000000000000004 differ. Units aren't converted, a comma isn't a decimal point, and an exponent has at most three digits.
 - In an inferred pattern, the dash in `V-20` is a separator, unless other names have none there. The dot in `V.20` is a decimal point. The `p` in `3p5` is a decimal point, unless settings are run together, as in `v20p3n25`.
 - In a pattern, a `*` takes as little as it can, and a value as much as lets the rest fit. So `*{V}V` reads `run-20V` as -20, and `*-{V}V` reads it as 20.

@@ -36,7 +36,7 @@ Build it with `stet build -o holes`.
 | 0 | Every run is done, and no folder named like a run went unjudged. |
 | 1 | Some runs need a rerun. |
 | 2 | There was an error. |
-| 3 | None need a rerun, but a run, or a folder named like one, is running or unreadable. |
+| 3 | None need a rerun, but a run, or a folder named like one, is running or unreadable. That includes a run with a new value that appeared during the survey. |
 | 4 | There's nothing to rerun or wait for, but someone should look. "Worth checking" says "Folders named like runs, but not judged" or "Under half of the runs have…". |
 
 ## The grid

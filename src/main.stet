@@ -99,13 +99,15 @@ fn Options.grid_for(self, names: [Text]) -> Grid {
 fn exit_code(survey: Survey) -> u8 {
   spec are_all_done = every state in survey.states { state is :done }
   spec have_strays_stopped = every folder in survey.folders {
-    if folder.is_named_like_run(survey.grid) { folder.activity is :quiet }
+    has_new_value = folder.is_stray() and survey.grid.pattern.read(folder.name) is not none
+    if has_new_value or folder.is_named_like_run(survey.grid) { folder.activity is :quiet }
   }
 
   claim result is 0 | 1 | 3 | 4
   claim (result is 0 | 4) == (are_all_done and have_strays_stopped)
   claim (result == 0)
     == (are_all_done
+      and have_strays_stopped
       and survey.expectation.rare.is_empty()
       and every folder in survey.folders { not folder.is_named_like_run(survey.grid) })
   claim (result == 1) == any state in survey.states { state is :missing | :failed }

@@ -80,10 +80,9 @@ fn rerun_lines(survey: Survey) -> List<Text> {
 pub fn left_alone_lines(survey: Survey) -> List<Text> {
   var lines = List<Text>()
   for folder in survey.folders {
+    if folder.cells.is_empty() and not folder.may_be_unfinished_run(survey.grid) { continue }
     activity = folder.judged_activity(survey.criteria, survey.expectation)
-    if not folder.cells.is_empty() and why_left_alone(activity) is some(reason) {
-      lines.push("{folder.name}: {reason}")
-    }
+    if why_left_alone(activity) is some(reason) { lines.push("{folder.name}: {reason}") }
   }
 
   lines

@@ -31,9 +31,11 @@ pub fn Folder.is_named_like_run(self, grid: Grid) -> Bool {
   @is_stray() and not @cells.is_empty() and not grid.is_chance_match(@name)
 }
 
-// Whether a stray has to be waited for, even if every run in the grid is done.
+// Whether a stray has to be waited for, even if every run in the grid is done. One that fits the
+// pattern appeared during the survey, with a new value.
 pub fn Folder.may_be_unfinished_run(self, grid: Grid) -> Bool {
-  @activity is not :quiet and @is_named_like_run(grid)
+  if @activity is :quiet or not @is_stray() { return false }
+  @is_named_like_run(grid) or grid.pattern.read(@name) is not none
 }
 
 // Whether the folder has the cells that its name gives.
