@@ -608,3 +608,40 @@ test "any folder that appears and fits is waited for, whichever values are new" 
     expect process.stderr().contains(": running, ") == is_run
   })
 }
+
+test "a failure that's denied doesn't fail a run" with scenarios {
+  with_sweep("", () => {
+    write_logs("V10", "Non-fatal warning\n")
+    write_logs("V20", "No \u{1b}[31mNaN\u{1b}[0m found\n")
+    write_logs("V30", "no NaN at step 1, NaN at step 2\n")
+    write_logs("V40", "errno fatal\n")
+    write_logs("V50", "restart: no\nFATAL\n")
+    write_logs("V60", "converged no  nan\n")
+    expect list(at_once) == CommandResult {
+      exit_code: 1,
+      stdout: "V,state,folder,reason\n"
+        + "30,failed,V30,solver.log says 'nan'\n"
+        + "40,failed,V40,solver.log says 'fatal'\n"
+        + "50,failed,V50,solver.log says 'fatal'\n"
+        + "60,failed,V60,solver.log says 'nan'\n",
+    }
+  })
+}
+
+test "a success that's denied doesn't finish a run" with scenarios {
+  with_sweep("", () => {
+    write_logs("V20", "not converged\nconverged\n")
+    write_logs("V30", "NOT converged\n")
+    stdout = "V,state,folder,reason\n30,failed,V30,no log says 'converged'\n"
+    expect list("{at_once} --success converged") == CommandResult { exit_code: 1, stdout }
+  })
+}
+
+test "a denial can be the failure words" with scenarios {
+  with_sweep("", () => {
+    write_logs("V20", "converged\n")
+    write_logs("V30", "not converged\n")
+    stdout = "V,state,folder,reason\n30,failed,V30,solver.log says 'not converged'\n"
+    expect list("{at_once} --failure 'not converged'") == CommandResult { exit_code: 1, stdout }
+  })
+}
