@@ -98,3 +98,18 @@ test "punctuation, scripts without spaces and invalid bytes don't join a word" {
   edge = each(copy "«".bytes, copy "→".bytes, copy "\u{a0}".bytes, copy "为".bytes, [u8(0xff)])
   expect search(concat([edge, "NaN", edge]), each(1, 100)) == "nan"
 }
+
+test "a word counts unless a whole denial and one space or hyphen come just before it" {
+  denying = ["no", "NOT", "Non", "step 2: nO", "(not", "yes/no", "为no"]
+  others = ["", "errno", "cannot", "is_no", "éno", "2no", "none", "nor", "no more", "no.", "o"]
+  (code, size) = (each(Code.all).text, each(1, 100))
+  for lead in denying[..] + others[..] {
+    for gap in [" ", "-", "  ", " -", "- ", "--", "\t", "\n", "\r", ": ", "\u{1b}[0m"] {
+      log = "{code}{lead}{code}{gap}{code}NaN{code}"
+      expected = if denying.has(lead) and gap is " " | "-" { "" } else { "nan" }
+      expect search(log, size) == expected
+      expect search("no nan, {log}, not nan", size) == expected
+      expect search("{log}, nan", size) == "nan" and search("nan, {log}", size) == "nan"
+    }
+  }
+}
