@@ -5,7 +5,6 @@
 - **Should a broken link count in a folder that doesn't fit?** Only a folder that would fail is made unreadable by a link that points outside the sweep, and one that doesn't fit is never judged. So a `V30_retry` that's growing behind such a link doesn't keep `V30` off the list, once its own folder has settled. The alternative is to call it unreadable whatever else it holds.
 - **How long may a live run stay silent?** We assume 5 minutes, unless it has a file open for writing on this machine. A job that waits longer in a queue, with its folder already made, counts as failed. Only the scheduler could tell.
 - **What does a finished run leave behind?** The spec names no files. Unless told, the program expects the files that at least half of the runs have, and looks in the logs for a few words that mean a crash. A run that was cut short without a word, and left part of each file, is only caught with `--success`, as is one whose log a crash left starting with NULs. If no run ever started, they all have the same input files, and all count as done. The alternative is to insist on `--expect` or `--success`.
-- **Should a log's words be read in context?** They aren't, so "non-fatal" fails a run, and "not converged" satisfies `--success converged`. The alternative is a list of phrases to pass over, which depends on the solver.
 - **How are the folders named?** The spec gives no form, so it's inferred from the names, printed, and can be overridden. Two forms are misread. In `V20pw3p5d25`, the `p` is taken for a setting unless some names have none, so `3p5` and `3p50` differ. And `V20_d1.2`, meant as a second try of `V20_d1`, is a run with d = 1.2, so it doesn't keep `V20_d1` off the list while it grows.
 
 ## Rules that must always hold
@@ -30,7 +29,7 @@
 - A missing run's folder is named with each value's commonest spelling, and nothing in place of a `*`.
 - Inferred outputs ignore the numbers in file names, with their signs and points, so any `frame_*.vtk` will do. Hidden files and `*.err` are never inferred.
 - A core dump is a file that isn't empty and is named `core`, alone or with a number, as `core.4711` is.
-- `--expect` and `--log` match a file's name or its path in the run, with `*` and `?`. Words match whole, in any case and in any color. A file with a NUL in its first 16 bytes isn't searched.
+- `--expect` and `--log` match a file's name or its path in the run, with `*` and `?`. Words match whole, in any case and in any color. A terminal's code parts two words, but isn't the space or hyphen of a denial. A file with a NUL in its first 16 bytes isn't searched.
 - Every log in a folder counts, even one left by an earlier attempt. Clear the folder before a rerun, or narrow `--log`.
 - Links are followed, except those that lead to a folder above them or above the runs. Such a link, or one that's broken or goes round in a circle, makes a run unreadable if it stands in place of the run, and inside a run is a missing file, unless it's a broken one that points outside the sweep (see README.md).
 - Where a broken link points is found by following every link on the way. A run's own folder counts as inside the sweep, even if it's on another disk. If several links point outside, the first is named.

@@ -61,6 +61,8 @@ Otherwise it has **failed** if any of these is so:
 holes sweep --expect drop.csv --success End --list
 ```
 
+Failure and success words don't count where they follow the whole word "no", "not" or "non" and exactly one space or hyphen, as in "No NaN found" or "non-fatal". No more context than that is read, and `--failure 'not converged'` finds that phrase itself.
+
 A run that can't be examined is **unreadable**, and isn't rerun, since it may be growing. So is one that would fail, with no failure word and no core dump, if it holds a broken link that points outside the surveyed folder, as to another node's disk. Its line under "Left alone" names the link. If those files are gone for good, remove the link.
 
 ## What's proved, and what's tested

@@ -29,7 +29,7 @@ pub fn Search.add(edit self, chunk: [u8]) {
   }
 }
 
-// Returns the words that the log has.
+// Returns the words that the log has, other than in a denial.
 pub fn Search.finish(edit self) -> Set<Text> {
   if @header.has(0) { return Set() }
   @search_lines()
@@ -37,9 +37,9 @@ pub fn Search.finish(edit self) -> Set<Text> {
 }
 
 fn Search.search_lines(edit self) {
-  lines = folded(without_terminal_codes(@unfinished_line.utf8_lossy()))
+  lines = without_terminal_codes(folded(@unfinished_line.utf8_lossy()))
   for word in @words {
-    if has_word(lines, folded(word)) { @found.add(word) }
+    if lines.says(folded(word)) { @found.add(word) }
   }
 
   @unfinished_line.clear()
@@ -53,10 +53,13 @@ const escape = '\u{1b}'
 const code_arguments = ascii_set_where(c => c is ' '..='?')
 const code_marks = ascii_set_where(c => c is ' '..='/')
 
+// `seams` has the place of each space that only stands for a code.
+data PlainText { text: Text, seams: Set<Int> }
+
 // A color's code ends in a letter, which would join the word after it. Two words that have only a
 // code between them are kept apart.
-fn without_terminal_codes(text: Str) -> Text {
-  var plain = "", rest = text
+fn without_terminal_codes(text: Str) -> PlainText {
+  var plain = "", seams = Set<Int>(), rest = text
   while rest.cut(escape) is (before, some(code)) {
     plain.add(before)
     last = if code.starts_with("[") {
@@ -66,26 +69,36 @@ fn without_terminal_codes(text: Str) -> Text {
     }
 
     rest = if code.get(last) is some('0'..='~') { code[last + 1..] } else { code }
-    if are_one_word(plain, rest) { plain.push(' ') }
+    if are_one_word(plain, rest) {
+      seams.add(plain.size)
+      plain.push(' ')
+    }
   }
 
-  plain + rest
+  PlainText { text: plain + rest, seams }
 }
 
 // Only a whole word counts, so that "nan" isn't found in "resonance".
-fn has_word(text: Str, word: Str) -> Bool {
+fn PlainText.says(self, word: Str) -> Bool {
   (_, first_size) = word.bytes.decode_char(0) else return false
   var from = 0
-  while text[from..].find_bytes(word) is some(offset) {
+  while @text[from..].find_bytes(word) is some(offset) {
     start = from + offset
-    if not are_one_word(text[..start], word) and not are_one_word(word, text[start + word.size..]) {
-      return true
-    }
-
+    (before, after) = (@text[..start], @text[start + word.size..])
+    is_whole = not are_one_word(before, word) and not are_one_word(word, after)
+    if is_whole and not @has_denial_before(start) { return true }
     from = start + first_size
   }
 
   false
+}
+
+fn PlainText.has_denial_before(self, start: Size) -> Bool {
+  gap = start - 1
+  if @text.get(gap) is not some(' ' | '-') or @seams.has(gap) { return false }
+  ["no", "not", "non"].any(denial => {
+    @text[..gap].strip_suffix(denial) is some(before) and not are_one_word(before, denial)
+  })
 }
 
 fn are_one_word(left: Str, right: Str) -> Bool {
