@@ -645,3 +645,19 @@ test "a denial can be the failure words" with scenarios {
     expect list("{at_once} --failure 'not converged'") == CommandResult { exit_code: 1, stdout }
   })
 }
+
+test "a core dump may have its program's name, and core0 isn't one" with scenarios {
+  with_sweep("V20 V30 V40 V50 V60", () => {
+    for file in "V20/core0 V30/core.interFoam.123 V40/core.12.vtk V50/core.4711".words() {
+      write_file("sweep/{file}", "x")
+    }
+
+    write_file("sweep/V60/core", "")
+    expect list("{at_once} --expect drop.csv") == CommandResult {
+      exit_code: 1,
+      stdout: "V,state,folder,reason\n"
+        + "30,failed,V30,it left the core dump core.interFoam.123\n"
+        + "50,failed,V50,it left the core dump core.4711\n",
+    }
+  })
+}
