@@ -110,3 +110,19 @@ test "a kind is written as a pattern, with its extension" {
 test "any file has a kind that matches it" (file: Text) {
   expect glob.matches_wildcard(kind_of(file).replace(`\`, `\\`), file)
 }
+
+fn has_crashed(file: Str) -> Bool { evidence(file).crash is not none }
+
+test "a core dump is core, core.DIGITS or core.ANYTHING.DIGITS, and nothing near those" {
+  folder = each("", "processor0/", "core/", "core.1/")
+  expect has_crashed("{folder}core") and not has_crashed("{folder}drop.1")
+  for start in ["core.", "core", "core_", "core-", "cores.", "score.", "Core.", ".core."] {
+    for middle in ["", ".", "interFoam.", "a.out.", "python3.11.", "é."] {
+      for end in ["0", "4711", "007", "", "vtk", "12a", "a12", "-1", "1e5", "3p5", "1."] {
+        name = "{start}{middle}{end}"
+        is_dump = name == "core" or (name.starts_with("core.") and end is "0" | "4711" | "007")
+        expect has_crashed(folder + name) == is_dump
+      }
+    }
+  }
+}
