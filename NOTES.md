@@ -28,7 +28,6 @@
 - In a pattern, a `*` takes as little as it can, and a value as much as lets the rest fit. So `*{V}V` reads `run-20V` as -20, and `*-{V}V` reads it as 20.
 - A missing run's folder is named with each value's commonest spelling, and nothing in place of a `*`.
 - Inferred outputs ignore the numbers in file names, with their signs and points, so any `frame_*.vtk` will do. Hidden files and `*.err` are never inferred.
-- A core dump is a file that isn't empty and is named `core`, alone or with a number, as `core.4711` is.
 - `--expect` and `--log` match a file's name or its path in the run, with `*` and `?`. Words match whole, in any case and in any color. A terminal's code parts two words, but isn't the space or hyphen of a denial. A file with a NUL in its first 16 bytes isn't searched.
 - Every log in a folder counts, even one left by an earlier attempt. Clear the folder before a rerun, or narrow `--log`.
 - Links are followed, except those that lead to a folder above them or above the runs. Such a link, or one that's broken or goes round in a circle, makes a run unreadable if it stands in place of the run, and inside a run is a missing file, unless it's a broken one that points outside the sweep (see README.md).

@@ -52,7 +52,7 @@ A grid of over a million runs is taken for a misreading and refused, unless you 
 A run is **running** if its folder changes during the survey (`--watch`, 2s), a file in it is open for writing, or it was written in the last 5 minutes (`--settle`). Linux only reveals the writers of your own files on a local disk, so on a cluster, set `--settle` above the solver's longest silence.
 
 Otherwise it has **failed** if any of these is so:
-- It has no output, or has a core dump.
+- It has no output, or has a core dump: a file that isn't empty, named `core`, `core.DIGITS` or `core.ANYTHING.DIGITS`.
 - An expected file is missing or empty. Name them with `--expect`, or they're the ones that at least half of the healthy-looking runs have.
 - A log has one of these words: fatal, diverged, nan, segmentation fault, core dumped, killed, out of memory, traceback, due to time limit. The logs are `*.log`, `*.out`, `*.err`, `log` and `log.*`. `--failure` and `--log` replace those lists.
 - You gave `--success`, and no log has those words. This is the way to catch a run that was cut short silently.

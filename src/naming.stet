@@ -73,7 +73,7 @@ fn words_in(text: Str) -> List<Text> {
 }
 
 // Returns the text before each number, and then the text after the last.
-pub fn texts_around_numbers(name: Str) -> List<Text> {
+fn texts_around_numbers(name: Str) -> List<Text> {
   var texts = List<Text>(), done = 0
   for place in find_numbers(name) {
     texts.push(name[done..place.start])

@@ -1,6 +1,5 @@
 // Decides from its files whether a run that has stopped did its job.
 import glob
-import ./naming
 
 pub const default_logs: List<Text> = ["*.log", "*.out", "*.err", "log", "log.*"]
 
@@ -79,7 +78,11 @@ fn kind_of(file: Str) -> Text {
 }
 
 fn is_core_dump(file: Str) -> Bool {
-  naming.texts_around_numbers(last_name(file)).join("*") is "core" | "core*"
+  match last_name(file).split('.').list() {
+    ["core"] => true
+    ["core", .., process] => not process.is_empty() and process.trim_chars(digits).is_empty()
+    else => false
+  }
 }
 
 // Records a file that isn't empty, by its path in the run's folder.
