@@ -3,9 +3,6 @@
 ## Open questions
 - **Is `plots20` named like a run, beside `V20_d1` and `V30_d1`?** It keeps `V20_d1` off the list while it grows, since a name may leave out a setting that never varies. So by the ticket's definition it is, but the ticket's own case has it exit 0. We follow the case, with one narrow exception: a name that leaves out such a setting isn't named like a run if it's just words that the pattern lacks and then one number. So `V20_retry` and `old_V20` count, but `retry20` doesn't. They all hold the run back while they grow. The alternative is exit 4 for `plots20` too.
 - **Should a broken link count in a folder that doesn't fit?** Only a folder that would fail is made unreadable by a link that points outside the sweep, and one that doesn't fit is never judged. So a `V30_retry` that's growing behind such a link doesn't keep `V30` off the list, once its own folder has settled. The alternative is to call it unreadable whatever else it holds.
-- **How long may a live run stay silent?** We assume 5 minutes, unless it has a file open for writing on this machine. A job that waits longer in a queue, with its folder already made, counts as failed. Only the scheduler could tell.
-- **What does a finished run leave behind?** The spec names no files. Unless told, the program expects the files that at least half of the runs have, and looks in the logs for a few words that mean a crash. A run that was cut short without a word, and left part of each file, is only caught with `--success`, as is one whose log a crash left starting with NULs. If no run ever started, they all have the same input files, and all count as done. The alternative is to insist on `--expect` or `--success`.
-- **How are the folders named?** The spec gives no form, so it's inferred from the names, printed, and can be overridden. Two forms are misread. In `V20pw3p5d25`, the `p` is taken for a setting unless some names have none, so `3p5` and `3p50` differ. And `V20_d1.2`, meant as a second try of `V20_d1`, is a run with d = 1.2, so it doesn't keep `V20_d1` off the list while it grows.
 
 ## Rules that must always hold
 1. A run whose files are still growing is never on the rerun list.

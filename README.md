@@ -65,6 +65,14 @@ Failure and success words don't count where they follow the whole word "no", "no
 
 A run that can't be examined is **unreadable**, and isn't rerun, since it may be growing. So is one that would fail, with no failure word and no core dump, if it holds a broken link that points outside the surveyed folder, as to another node's disk. Its line under "Left alone" names the link. If those files are gone for good, remove the link.
 
+## Limits
+- A queued job that has a folder, or one that's silent for longer than `--settle`, can count as failed. Raise `--settle`.
+- If no run ever started, they all have the same files, and can count as done. Name an output with `--expect`.
+- A run that was cut short silently, or whose log starts with NULs, can count as done. Use `--success`.
+- `V20pw3p5d25` and `v20p3` may be misread, since a `p` can be a point or a setting. Give `--pattern`.
+- `V20_d1.2` is a run with d = 1.2, and not a second try of `V20_d1`.
+- Settings are numbers, and a folder that doesn't fit is never judged. Survey each ink by itself, as with `--pattern 'V{V}_inkB'`, and end the pattern with `*` to judge a `_retry`.
+
 ## What's proved, and what's tested
 The proofs cover every survey that finishes. That it does finish, and isn't refused without cause, is only tested.
 
@@ -74,7 +82,9 @@ The proofs cover every survey that finishes. That it does finish, and isn't refu
 
 **Growing runs.** Proved: two looks at a folder only count as stopped if they agree, no writer was found, and the settling time has passed. No run on the rerun list has the values of a folder that fits and doesn't count as stopped. Such a folder also keeps off the list each run whose values were found in its name, if it doesn't fit or the pattern cut a number short. Only tested: finding those values, listing the folders, and taking the looks. The tests change a file's size, time, identity and name one at a time, and fail each disk call in turn. A write that changes none of those can only be seen while the file is open.
 
-**The rerun list.** Proved, from what was seen in the folders: whether each run is done, missing, failed, running or unreadable. The list has each missing or failed run once, with that state, and no others, so never one that finished in any folder whose name fits. The exit code follows from the states. Only tested: finding the files, telling them from those of a linked run, finding the words in the logs, and inferring which files are expected.
+**The rerun list.** Proved, from what was seen in the folders: whether each run is done, missing, failed, running or unreadable. The list has each missing or failed run once, with that state, and no others, so never one that finished in any folder whose name fits. Only tested: finding the files, telling them from those of a linked run, finding where a broken link points, knowing a core dump, finding the words and their denials in the logs, and inferring which files are expected.
+
+**The exit code.** Proved: it follows the table above, given the runs' states and what was seen of the folders. Only tested: telling which folders are named like runs, noticing one that appears during the survey, and finding the outputs that under half of the runs have.
 
 **Regions.** Proved: each region has only missing or failed runs, and together they have them all. Only tested: that they're few. They're found greedily, so they may not be the very fewest.
 
