@@ -80,7 +80,7 @@ The proofs cover every survey that finishes. That it does finish, and isn't refu
 
 **Names and the grid.** Proved: the values read from a name are numbers that stand in its pattern's places. The grid has each value from a name that fits or that was added, once, and no others. Two such folders belong to the same run just when all their values are equal, and the values given back for that run are theirs. Only tested: reading the options, inferring the pattern, that a name which should fit does, which reading wins if it fits in several ways, and the name that's made up for a missing run.
 
-**Growing runs.** Proved: two looks at a folder only count as stopped if they agree, no writer was found, and the settling time has passed. No run on the rerun list has the values of a folder that fits and doesn't count as stopped. Such a folder also keeps off the list each run whose values were found in its name, if it doesn't fit or the pattern cut a number short. Only tested: finding those values, listing the folders, and taking the looks. The tests change a file's size, time, identity and name one at a time, and fail each disk call in turn. A write that changes none of those can only be seen while the file is open.
+**Growing runs.** Proved: two looks at a folder only count as stopped if they agree, no writer was found, and the settling time has passed. No run on the rerun list has the values of a folder that fits and doesn't count as stopped. That also holds with a value replaced by a longer number that it was found to be cut from. Such a folder that doesn't fit keeps off the list each run whose values were found in its name. Only tested: finding those numbers and values, listing the folders, and taking the looks. The tests change a file's size, time, identity and name one at a time, and fail each disk call in turn. A write that changes none of those can only be seen while the file is open.
 
 **The rerun list.** Proved, from what was seen in the folders: whether each run is done, missing, failed, running or unreadable. The list has each missing or failed run once, with that state, and no others, so never one that finished in any folder whose name fits. Only tested: finding the files, telling them from those of a linked run, finding where a broken link points, knowing a core dump, finding the words and their denials in the logs, and inferring which files are expected.
 
