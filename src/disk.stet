@@ -224,11 +224,9 @@ fn steps_of(path: Str) -> List<Text> {
 
 // A name that's too long for any file is :invalid.
 fn is_link(place: Str) -> Bool {
-  found = file_details.metadata(
-    path_to(place),
-    follow: false,
-  ) catch io.Error { reason: :invalid, .. } {
-    none
+  path = path_to(place)
+  found = file_details.metadata(path, follow: false) catch io.Error { reason: :invalid, .. } {
+    return false
   }
 
   found?.kind == :link

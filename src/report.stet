@@ -76,7 +76,7 @@ fn rerun_lines(survey: Survey) -> List<Text> {
   })
 }
 
-// Lists the folders that may be growing, and so keep their settings off the rerun list.
+// Lists the folders that may be growing runs, and so are waited for and not rerun.
 pub fn left_alone_lines(survey: Survey) -> List<Text> {
   var lines = List<Text>()
   for folder in survey.folders {
