@@ -1,12 +1,12 @@
 # Notes
 
 ## Open questions
-- **Is `plots20` named like a run, beside `V20_d1` and `V30_d1`?** It keeps `V20_d1` off the list while it grows, since a name may leave out a setting that never varies. So by the ticket's definition it is, but the ticket's own case has it exit 0. We follow the case, with one narrow exception: a name that leaves out such a setting isn't named like a run if it's just words that the pattern lacks and then one number. So `V20_retry` and `old_V20` count, but `retry20` doesn't. They all hold the run back while they grow. The alternative is exit 4 for `plots20` too.
-- **Should a broken link count in a folder that doesn't fit?** Only a folder that would fail is made unreadable by a link that points outside the sweep, and one that doesn't fit is never judged. So a `V30_retry` that's growing behind such a link doesn't keep `V30` off the list, once its own folder has settled. The alternative is to call it unreadable whatever else it holds.
+- **Should a retry be judged by the try that it links to?** A link to another folder of the same run counts in judging, and `V30_retry` is now such a folder. So with `V30_retry/restart -> ../V30`, the old `restart/solver.log` fails a retry that finished, and `--job-log` doesn't reach into `restart/`. We keep that, since the ticket has all other files count as today. The alternative is to treat it like a link to a run with other settings.
+- **Should a run have one vote on the inferred outputs?** Each healthy-looking folder has one, and that now includes retries. So many tries that were cut short silently can outvote the finished runs, and then count as done, with "Under half of the runs have…" and no exit 0. `--expect` or `--success` prevents it. The alternative is to count only each run's latest folder.
 
 ## Rules that must always hold
-1. A run whose files are still growing is never on the rerun list.
-2. The rerun list has every missing or failed run, once, and nothing else.
+1. A run with a growing file, in any try, is neither on the rerun list nor given up.
+2. Every missing or failed run is either on the rerun list or given up, once and never both, and no other run is either. Only a failed run with at least `--max-tries` tries is given up.
 3. Each region contains only missing or failed runs.
 4. Together, the regions cover all the missing and failed runs.
 5. Different spellings of one decimal value are one setting, and different values never are.
@@ -16,7 +16,15 @@
 ## Other rules
 - A region is an unbroken range of values for each setting. Regions may overlap, so their counts may add up to more than the rerun list. None is covered by the others, and none includes a running or unreadable run.
 - If several folders have the same settings, the run is running if any of them is, or else done if any is, or else unreadable if any is, or else failed.
-- A folder whose name doesn't fit the pattern is listed, and never makes a run done or failed. But while it's growing or unreadable, it keeps off the rerun list each run whose values are all in its name, as `V20_d25_retry` does. It may leave out a setting that never varies. Signs are ignored there, and a `p` counts both as a decimal point and as a letter. What was added before or after the pattern may look like more of a number, so `V20_d1.8Xk` counts as both `d1.8` and `d1`.
+- Retry suffixes (`_retry` or `_rerun`, then optional digits) all come off a name before the pattern is inferred or matched, unless the whole name fits a given `--pattern`. It's all or none, so `V20_retry1_retry` doesn't fit `V{V}_retry{n}`.
+- A failed run is reported by its latest folder: the one with the most suffixes, then the highest number in the last (none is 1), then the first by name. Suffixes count there even if the pattern's `*` took them in.
+- Each distinct job number in a folder is a try, so `7` and `007` are one. Only the highest one's job logs are judged, but all are watched for growth. A core dump, at any depth, doesn't count if it was last written strictly before some earlier try's job log.
+- A broken link that's named as a job log is a try if it points outside the sweep, since that job may be writing there. It has no time to compare a core dump with. Any other broken link is no try.
+- A run's tries are added up over its folders that fit, and each is at least one. Names that lead to one real path count once. A job log that was copied into a second folder counts in both.
+- With `--list`, a run that's given up goes to standard error as `holes: given up: ` and its line.
+- A folder whose name doesn't fit the pattern is listed, and never makes a run done or failed. But while it's growing or unreadable, it keeps off the rerun list each run whose values are all in its name, as `V20_d25_old` does. It may leave out a setting that never varies. Signs are ignored there, and a `p` counts both as a decimal point and as a letter. What was added before or after the pattern may look like more of a number, so `V20_d1.8Xk` counts as both `d1.8` and `d1`.
+- A name that leaves out a setting that never varies isn't named like a run if it's just words that the pattern lacks and then one number. So beside `V20_d1` and `V30_d1`, `V20_retry` and `old_V20` are, but `plots20` and `retry20` aren't. They all hold the run back while they grow.
+- A folder named like a run is unreadable if it holds a broken link that points outside the sweep, even beside a failure word or a core dump. While it's seen to be growing, it's running.
 - A folder named like a run that's unreadable isn't known to have stopped. So it isn't in the count under "Worth checking", and makes the exit code 3, unless that's 1.
 - A folder that fits by cutting a number short, as `V20_d1.5` fits `V{V}_d{d}.*` with d = 1, is judged as it's read. But while it's growing or unreadable, it also keeps off the list the run that the whole number names. The cut may be at either end. Another setting's value is never part of the number, and nor is a lone dash or dot before it, unless that starts the name.
 - The grid comes from the folders that are there at the start. One that appears or goes during the survey counts as running. If it brings a new value, it's treated as one that doesn't fit, but is always listed under "Left alone", and makes the exit code 3, unless that's 1.
@@ -26,7 +34,7 @@
 - A missing run's folder is named with each value's commonest spelling, and nothing in place of a `*`.
 - Inferred outputs ignore the numbers in file names, with their signs and points, so any `frame_*.vtk` will do. Hidden files and `*.err` are never inferred.
 - `--expect` and `--log` match a file's name or its path in the run, with `*` and `?`. Words match whole, in any case and in any color. A terminal's code parts two words, but isn't the space or hyphen of a denial. A file with a NUL in its first 16 bytes isn't searched.
-- Every log in a folder counts, even one left by an earlier attempt. Clear the folder before a rerun, or narrow `--log`.
+- Every log in a folder counts, even one left by an earlier try, unless `--job-log` names it as an earlier try's.
 - Links are followed, except those that lead to a folder above them or above the runs. Such a link, or one that's broken or goes round in a circle, makes a run unreadable if it stands in place of the run, and inside a run is a missing file, unless it's a broken one that points outside the sweep (see README.md).
 - Where a broken link points is found by following every link on the way. A run's own folder counts as inside the sweep, even if it's on another disk. If several links point outside, the first is named.
 - A subfolder's files count under its own name and under each link to it. A link that can be reached by several paths is only followed by the one with the fewest links.
