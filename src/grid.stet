@@ -62,7 +62,7 @@ pub fn Grid.of(pattern: Pattern, names: [Text], extras: [Extra], max_cells: Size
   // The axes have each value that a name or the user gave, and no others.
   claim if succeeds {
     every name in names {
-      if pattern.read(name) is some(run) { result.has_run(run) }
+      if pattern.read_folder(name) is some(run) { result.has_run(run) }
     }
   }
 
@@ -74,16 +74,18 @@ pub fn Grid.of(pattern: Pattern, names: [Text], extras: [Extra], max_cells: Size
     every at, axis in result.axes {
       every reading in axis.values {
         (any extra in extras { extra.setting == axis.name and extra.reading == reading })
-          or any name in names { pattern.read(name) is some(run) and run[at] == reading }
+          or any name in names {
+            pattern.read_folder(name) is some(run) and run[at] == reading
+          }
       }
     }
   }
 
   setting_names = pattern.setting_names()
-  runs = names.filter_map(name => pattern.read(name))
+  runs = names.filter_map(name => pattern.read_folder(name))
   prove every run in runs { run.size == setting_names.size }
   prove every run in runs {
-    any name in names { pattern.read(name) == run }
+    any name in names { pattern.read_folder(name) == run }
   }
 
   if runs.is_empty() { fail Problem.nothing_fits }
@@ -139,10 +141,12 @@ fn Axis.position_of(self, value: Number) -> Size? {
 
 // Returns the cell that a folder is a run of, or none if its name doesn't fit the grid.
 pub fn Grid.cell_of(self, name: Str) -> Int? {
-  claim (result is not none) == (@pattern.read(name) is some(run) and @has_run(run))
-  claim if result is some(cell) { @pattern.read(name) is some(run) and @is_cell_for(cell, run) }
+  claim (result is not none) == (@pattern.read_folder(name) is some(run) and @has_run(run))
+  claim if result is some(cell) {
+    @pattern.read_folder(name) is some(run) and @is_cell_for(cell, run)
+  }
 
-  readings = try @pattern.read(name)
+  readings = try @pattern.read_folder(name)
   var positions = List<Int>()
   for at, reading in readings {
     invariant positions.size == at and every axis, position in positions {
@@ -158,10 +162,12 @@ pub fn Grid.cell_of(self, name: Str) -> Int? {
 // Returns the cells that a name which fits might be a run of, if the pattern cut its numbers short.
 pub fn Grid.cells_if_uncut(self, name: Str) -> List<Int> {
   claim every cell: Int {
-    result.has(cell) == (@pattern.read_uncut(name) is some(choices) and @is_among(cell, choices))
+    result.has(cell)
+      == (@pattern.read_uncut(@pattern.run_name(name)) is some(choices)
+        and @is_among(cell, choices))
   }
 
-  choices = @pattern.read_uncut(name) else return []
+  choices = @pattern.read_uncut(@pattern.run_name(name)) else return []
   regions.cells_among(@sizes, List.filled_by(@axes.size, at => @axes[at].positions_of(choices[at])))
 }
 
@@ -188,12 +194,12 @@ fn Axis.positions_of(self, values: [Number]) -> List<Int> {
 }
 
 // Returns every value that a name might be giving, without signs. The pattern finds some that the
-// name alone doesn't show, such as the 3.5 in v20p3p5_retry.
+// name alone doesn't show, such as the 3.5 in v20p3p5_old.
 fn Grid.magnitudes_in(self, name: Str) -> List<Number> {
   naming.magnitudes_in(name) + @pattern.read_within(name).map(reading => reading.value.magnitude())
 }
 
-// Returns the cells that a name which doesn't fit, such as V20_d25_retry, might be a run of. Those
+// Returns the cells that a name which doesn't fit, such as V20_d25_old, might be a run of. Those
 // are the ones that have all their varying values somewhere in the name.
 pub fn Grid.cells_suggested_by(self, name: Str) -> List<Int> {
   claim every cell: Int {

@@ -93,3 +93,10 @@ test "only a digit that touches a digit can hide a run's name" (before: Addition
 fn digits_touch(left: [u8], right: [u8]) -> Bool {
   left.last() is some('0'..='9') and right.first() is some('0'..='9')
 }
+
+test "a retry has its run's cell, and holds back the same runs if a number is cut short" {
+  grid = Grid.of(Pattern.parse(`*.{V}V`), ["job.1.5V_rerun", "job.5V"], [], 100)
+  name = each("1.5V", "1.5V_retry", "1.5V_retry2_rerun")
+  expect grid.cell_of(name) == 1
+  expect grid.cells_if_uncut(name).sorted() == [0, 1]
+}

@@ -99,7 +99,7 @@ fn Options.grid_for(self, names: [Text]) -> Grid {
 fn exit_code(survey: Survey) -> u8 {
   spec are_all_done = every state in survey.states { state is :done }
   spec have_strays_stopped = every folder in survey.folders {
-    has_new_value = folder.is_stray() and survey.grid.pattern.read(folder.name) is not none
+    has_new_value = folder.is_stray() and survey.grid.pattern.read_folder(folder.name) is not none
     if has_new_value or folder.is_named_like_run(survey.grid) { folder.activity is :quiet }
   }
 

@@ -100,7 +100,7 @@ test "the report describes the holes as regions" with scenarios {
 }
 
 test "a run isn't rerun while it grows, or until it has settled" with scenarios {
-  name = each("V30_d1", "V30_d1_retry")
+  name = each("V30_d1", "V30_d1_retry", "V30_d1_old")
   with_sweep("V20_d1 V20_d2 V30_d2", () => {
     finish("V30.0_d1", log: "diverged\n")
     write_file("sweep/{name}/solver.log", "nan\n")
@@ -110,7 +110,7 @@ test "a run isn't rerun while it grows, or until it has settled" with scenarios 
     write_file("sweep/{name}/solver.log", "nan\nnan\n")
     expect process.wait_for_exit(1m) == 3 and process.stdout() == header
     var stderr = "holes: {name}: may be running, last written 3s ago (see --settle)\n"
-    if name != "V30_d1" { stderr.add("holes: {name}: doesn't fit V\{V}_d\{d}\n") }
+    if name == "V30_d1_old" { stderr.add("holes: {name}: doesn't fit V\{V}_d\{d}\n") }
     expect list() == CommandResult { exit_code: 3, stdout: header, stderr }
     wait(5m)
     expect list().exit_code == 1
@@ -235,7 +235,26 @@ table Fate   | has_stopped: Bool | log: Str {
 type Step = Int where -1 <= it <= 2
 type PositiveStep = Int where 0 <= it <= 2
 type Spelling = Int where 0 <= it <= 3
-data Attempt { voltage: Step, nozzle: PositiveStep, spelling: Spelling, fate: Fate, is_stray: Bool }
+
+// These are in order, with the latest last.
+table Retry | suffix: Str {
+  original  | ""
+  zeroth    | "_retry0"
+  first     | "_rerun"
+  second    | "_retry2"
+  tenth     | "_retry10"
+  repeated  | "_rerun11_retry"
+}
+
+data Attempt {
+  voltage: Step,
+  nozzle: PositiveStep,
+  spelling: Spelling,
+  fate: Fate,
+  is_stray: Bool,
+  retry: Retry = :original,
+}
+
 type Attempts = List<Attempt> where it.size <= 12
 
 fn spelled(step: Step, spelling: Spelling = 0) -> Text {
@@ -249,7 +268,7 @@ fn spelled(step: Step, spelling: Spelling = 0) -> Text {
 }
 
 fn Attempt.name(self) -> Text {
-  suffix = if @is_stray { "_retry" } else { "" }
+  suffix = @retry.suffix + if @is_stray { "_old" } else { "" }
   "V{spelled(@voltage, @spelling)}_d{spelled(@nozzle, @spelling)}{suffix}"
 }
 
@@ -339,12 +358,13 @@ test "the rerun list matches a simple model" (first: Attempt, more: Attempts) wi
 
 test "every pair of folders for one run matches the model" with scenarios {
   first = Attempt { voltage: -1, nozzle: 0, spelling: 0, fate: each(Fate.all), is_stray: false }
-  second = Attempt { ..first, spelling: 2, fate: each(Fate.all), is_stray: each(false, true) }
+  (is_stray, retry) = (each(false, true), each(Retry.original, Retry.second))
+  second = Attempt { ..first, spelling: 2, fate: each(Fate.all), is_stray, retry }
   check_against_model([first, second, Attempt { ..first, voltage: 2, fate: :finished }])
 }
 
 test "a growing run isn't rerun because a dot joins other digits to its name" with scenarios {
-  name = each("30V_d1.8Xk2aB", "7.30V_d1_retry")
+  name = each("30V_d1.8Xk2aB", "7.30V_d1_old")
   with_sweep("20V_d1 20V_d2 30V_d2", () => {
     finish(name)
     result = list()
@@ -594,7 +614,7 @@ test "a sweep isn't complete if a run with a new value starts during the survey"
 }
 
 test "any folder that appears and fits is waited for, whichever values are new" with scenarios {
-  newcomer = "V{each("20", "20.0", "25", "-40")}_d{each("1", "3p5")}"
+  newcomer = "V{each("20", "20.0", "25", "-40")}_d{each("1", "3p5")}{each("", "_retry")}"
   (is_run, code_without) = (each(true, false), each(0, 1, 4))
   with_sweep("V20_d1 V20_d2 V30_d1", () => {
     if code_without != 1 { finish("V30_d2") }
@@ -659,5 +679,32 @@ test "a core dump may have its program's name, and core0 isn't one" with scenari
         + "30,failed,V30,it left the core dump core.interFoam.123\n"
         + "50,failed,V50,it left the core dump core.4711\n",
     }
+  })
+}
+
+test "a retry folder is judged, and its values join the grid" with scenarios {
+  with_sweep("", () => {
+    write_logs("V20 V30_retry V40_rerun2", "End\n")
+    write_logs("V30", "diverged\n")
+    expected = """
+      Grid of 3 runs:
+        named V\{V}
+        V = 20, 30, 40
+
+      Outcome:
+        3 done
+        each run is expected to have solver.log
+
+      """
+    expect run_command("sweep {at_once}") == CommandResult { stdout: expected }
+  })
+}
+
+test "a suffix stays on if the whole name fits the user's pattern" with scenarios {
+  with_sweep("", () => {
+    write_logs("V20_retry1", "End\n")
+    write_logs("V20_retry2", "diverged\n")
+    stdout = "V,n,state,folder,reason\n20,2,failed,V20_retry2,solver.log says 'diverged'\n"
+    expect list("{at_once} --pattern V\{V}_retry\{n}") == CommandResult { exit_code: 1, stdout }
   })
 }

@@ -1,6 +1,7 @@
 // Works out the pattern of the runs' names from the names themselves.
 import ./number { Number }
 import ./pattern { Part, Pattern }
+import ./retries
 
 const separators = ascii_set("_-=:,;.+ ()[]#@~")
 
@@ -10,8 +11,10 @@ const forms_to_try = 16
 // Where a number is in a name.
 data Place { start: Size, end: Size }
 
-// Returns the pattern that fits the most names, or none if no name has a number.
-pub fn infer(names: [Text]) -> Pattern? {
+// Returns the pattern that fits the most folders, or none if no name has a number outside its retry
+// suffixes.
+pub fn infer(folders: [Text]) -> Pattern? {
+  names = folders.map(folder => retries.without_suffixes(folder))
   var counts = Map<List<Text>, Int>()
   for name in names {
     texts = texts_around_numbers(name)
@@ -129,7 +132,7 @@ fn pattern_around(texts: [Text]) -> Pattern {
   }
 
   if texts.last() is some(tail) and not tail.is_empty() { parts.push(:literal(tail)) }
-  Pattern { parts }
+  Pattern { parts, is_inferred: true }
 }
 
 // Names the settings after the words before them, as in V20_pw3, or their units, as in 20V_3us.

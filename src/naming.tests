@@ -99,3 +99,10 @@ test "one name with an extra number doesn't split the others' values" {
   expect inferred("t1e-6 t2e-6 t2e-6e-1") == `t{t}`
   expect inferred("d1.5.4711 d2.5.4712 d2.4713") == `d{d}.{setting2}`
 }
+
+test "a retry suffix is never part of an inferred pattern, or read by one" {
+  expect inferred("V20_retry1 V20_retry2 V30_retry1") == `V{V}`
+  expect inferred("mesh_retry2") is none
+  pattern = infer(["V20_retry0.5", "V20_retry1.5"]) else panic("they have numbers")
+  expect pattern.read_folder("V20_retry2") is none
+}

@@ -1,8 +1,9 @@
 // The form of the runs' names, such as V{voltage}_pw{pulse}_d{nozzle}.
 import ./number { Number }
+import ./retries
 
 pub type Part = literal(Text) | setting(name: Text) | anything
-pub data Pattern { parts: List<Part> }
+pub data Pattern { parts: List<Part>, is_inferred: Bool = false }
 
 // A setting's value, and how one name spells it.
 pub data Reading { value: Number, spelling: Text }
@@ -99,6 +100,16 @@ pub fn Pattern.read(self, name: Str) -> List<Reading>? {
   var progress = Progress {}
   read_parts(@parts, name, edit progress)
 }
+
+// Returns the part of a folder's name that has to fit. The user's own pattern may take in the retry
+// suffixes, as V{V}_retry{n} does.
+pub fn Pattern.run_name(self, folder: Str) -> Str {
+  bare = retries.without_suffixes(folder)
+  if bare == folder or @is_inferred or @read(folder) is none { bare } else { folder }
+}
+
+// Returns the values of the run that a folder is a try of, or none if its name doesn't fit.
+pub fn Pattern.read_folder(self, folder: Str) -> List<Reading>? { @read(@run_name(folder)) }
 
 // Returns each setting's value, along with any longer number that it was cut from to make the name
 // fit, as d{d}.* cuts 1 from 1.5. Another setting's value is never part of such a number.

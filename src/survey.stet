@@ -35,12 +35,12 @@ pub fn Folder.is_named_like_run(self, grid: Grid) -> Bool {
 // pattern appeared during the survey, with a new value.
 pub fn Folder.may_be_unfinished_run(self, grid: Grid) -> Bool {
   if @activity is :quiet or not @is_stray() { return false }
-  @is_named_like_run(grid) or grid.pattern.read(@name) is not none
+  @is_named_like_run(grid) or grid.pattern.read_folder(@name) is not none
 }
 
 // Whether the folder has the cells that its name gives.
 pub spec fn Folder.is_placed_in(self, grid: Grid) -> Bool {
-  if grid.pattern.read(@name) is some(run) and grid.has_run(run) {
+  if grid.pattern.read_folder(@name) is some(run) and grid.has_run(run) {
     @own_cell is some(own) and grid.is_cell_for(own, run) and every cell: Int {
       @cells.has(cell) == (cell == own or grid.cells_if_uncut(@name).has(cell))
     }
@@ -161,7 +161,7 @@ pub type Survey {
 
 // No run on the list has the values in the name of a folder that may be growing or has finished.
 pub proof fn good_work_is_never_redone(survey: Survey, folder: Folder, run: [Reading], cell: Int) {
-  require survey.folders.has(folder) and survey.grid.pattern.read(folder.name) == run
+  require survey.folders.has(folder) and survey.grid.pattern.read_folder(folder.name) == run
   require survey.grid.is_cell_for(cell, run) and survey.rerun.has(cell)
   claim folder.activity is :quiet
   claim not survey.criteria.are_met(folder.evidence, survey.expectation.required)

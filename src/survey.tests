@@ -9,7 +9,7 @@ fn grid_of(text: Str) -> Grid {
 type Kind = good | bad | growing | denied | quiet_stray | growing_stray
 
 fn folder(grid: Grid, cell: Int, kind: Kind) -> Folder {
-  suffix = if kind is :quiet_stray | :growing_stray { "_retry" } else { "" }
+  suffix = if kind is :quiet_stray | :growing_stray { "_old" } else { "" }
   Folder {
     ..Folder.unseen(grid.folder_name(cell) + suffix, grid),
     activity: match kind {
@@ -62,12 +62,15 @@ fn is_named_like_run(name: Str, runs: Str) -> Bool {
 }
 
 test "a stray is named like a run if it could hold one back" {
-  for name in "V20_d1_retry V20_retry V20 old_v20 20 20_retry plots20_1".words() {
+  for name in "V20_d1_retry_old V20_retry V20 old_v20 20 20_retry plots20_1".words() {
     expect is_named_like_run(name, "V20_d1 V30_d1")
   }
 
   expect is_named_like_run("plots20", "V20 V30")
-  expect not is_named_like_run(each("V20_d1", "V25_d1_retry", "plots"), "V20_d1 V30_d1")
+  expect not is_named_like_run(
+    each("V20_d1", "V20_d1_retry", "V25_d1_retry", "plots"),
+    "V20_d1 V30_d1",
+  )
 }
 
 test "a chance match isn't named like a run, but still holds it back" {
