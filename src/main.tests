@@ -708,3 +708,22 @@ test "a suffix stays on if the whole name fits the user's pattern" with scenario
     expect list("{at_once} --pattern V\{V}_retry\{n}") == CommandResult { exit_code: 1, stdout }
   })
 }
+
+test "a run that failed in several folders is listed by the latest" with scenarios {
+  with_sweep("", () => {
+    write_logs("V20 V50_retry_old", "End\n")
+    write_logs("V30 V50", "diverged\n")
+    write_logs("V30_retry2 V40_retry_retry", "killed\n")
+    write_logs("V30p0_retry10", "nan\n")
+    write_logs("V40_retry9", "fatal\n")
+    expect list(at_once) == CommandResult {
+      exit_code: 1,
+      stdout: "V,state,folder,reason\n"
+        + "30,failed,V30p0_retry10,solver.log says 'nan'\n"
+        + "40,failed,V40_retry_retry,solver.log says 'killed'\n"
+        + "50,failed,V50,solver.log says 'diverged'\n",
+      stderr: "holes: V50_retry_old: doesn't fit V\{V}\n"
+        + "holes: Folders named like runs, but not judged: 1\n",
+    }
+  })
+}

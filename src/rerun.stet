@@ -1,5 +1,6 @@
 // The list of runs to do again.
 import csv
+import ./retries
 import ./survey { State, Survey }
 
 // A missing run's folder is a name that would fit, and it has no reason.
@@ -23,12 +24,12 @@ pub fn rows(survey: Survey) -> List<Row> {
 
 data Failure { folder: Text, reason: Text }
 
-// If a run failed in several folders, the first by name stands for them.
+// If a run failed in several folders, the latest stands for them.
 fn failures_by_cell(survey: Survey) -> Map<Int, Failure> {
   var failures = Map<Int, Failure>()
   for folder in survey.folders {
     cell = folder.own_cell else continue
-    if failures.has(cell) { continue }
+    if failures.get(cell) is some(kept) and retries.is_later(kept.folder, folder.name) { continue }
     reason = survey.criteria.failure(folder.evidence, survey.expectation.required) else continue
     failures[cell] = Failure { folder: folder.name, reason }
   }

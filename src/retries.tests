@@ -11,3 +11,28 @@ test "what only comes near a suffix stays on" {
     expect without_suffixes("V30{end}") == "V30{end}"
   }
 }
+
+test "the latest has the most suffixes, then the highest last number, then the first name" {
+  earliest_first = [
+    "V30.0",
+    "V30",
+    "V30_retry0",
+    "V30_retry1",
+    "V30_retry01",
+    "V30_retry",
+    "V30_rerun1",
+    "V30_retry2",
+    "V30_rerun009",
+    "V30p0_retry10",
+    "V30_retry99999999999999999998",
+    "V30_retry99999999999999999999",
+    "V30_retry9_retry0",
+    "V30_retry_retry",
+    "V30_retry0_rerun2",
+    "V30_retry0_retry0_retry0",
+  ]
+
+  for at, name in earliest_first {
+    for other_at, other in earliest_first { expect is_later(name, other) == (at > other_at) }
+  }
+}
