@@ -67,7 +67,7 @@ pub fn observe(
   owners = owners_of(top, folders)
   for edit folder in folders {
     if folder.cells.is_empty() { continue }
-    look = first_look(top, edit folder, owners, criteria)
+    look = first_look(top, edit folder, grid, owners, criteria)
     first_looks[folder.name] = look
   }
 
@@ -98,15 +98,27 @@ fn owners_of(top: Str, folders: [Folder]) -> Owners {
   owners
 }
 
-fn first_look(top: Str, edit folder: Folder, owners: Owners, criteria: Criteria) -> Look {
+fn first_look(
+  top: Str,
+  edit folder: Folder,
+  grid: Grid,
+  owners: Owners,
+  criteria: Criteria,
+) -> Look {
   taken = Clock.now()
   entries = entries_of(top, folder.name) catch e { return failed_look(e) }
-  if folder.own_cell is some(cell) {
-    files = own_files(entries, cell, owners)
-    folder.evidence = evidence_in(files, criteria) catch e { return failed_look(e) }
 
-    // A run's own folder is part of the sweep, even if it's on another disk.
-    folder.evidence.outside_link = broken_link_out_of([top, entries[0].place], files) catch e {
+  // A run's own folder is part of the sweep, even if it's on another disk.
+  inside = [top, entries[0].place]
+  if folder.own_cell is some(cell) {
+    files = own_files(entries, [cell], owners)
+    folder.evidence = evidence_in(files, criteria) catch e { return failed_look(e) }
+    folder.evidence.outside_link = broken_link_out_of(inside, files) catch e {
+      return failed_look(e)
+    }
+  } else if entries.any(entry => entry.stat.kind is :link) and folder.is_named_like_run(grid) {
+    files = own_files(entries, folder.cells, owners)
+    folder.evidence.outside_link = broken_link_out_of(inside, files) catch e {
       return failed_look(e)
     }
   }
@@ -261,11 +273,11 @@ fn file_with_writer(entries: [Entry]) -> Text? {
 
 // A run may link to the one that it was restarted from, but isn't judged by that one's files.
 // Each folder has to come before what's in it.
-fn own_files(entries: [Entry], cell: Int, owners: Owners) -> List<Entry> {
+fn own_files(entries: [Entry], own_cells: [Int], owners: Owners) -> List<Entry> {
   var files = List<Entry>(), foreign_folders = Set<Text>()
   for entry in entries {
     is_foreign = (entry.name.cut_last('/') is (parent, some(_)) and foreign_folders.has(parent))
-      or (owners.get(entry.place) is some(cells) and not cells.has(cell))
+      or (owners.get(entry.place) is some(cells) and not cells.any(cell => own_cells.has(cell)))
     if entry.stat.kind is :folder and is_foreign { foreign_folders.add(entry.name) }
     if entry.stat.kind is not :folder and not is_foreign { files.push(entry) }
   }

@@ -41,7 +41,7 @@ pub fn need_a_look(survey: Survey) -> Bool {
 
 fn unjudged_count(survey: Survey) -> Int {
   survey.folders.count(
-    folder => folder.activity is :quiet and folder.is_named_like_run(survey.grid)
+    folder => folder.is_stopped_stray() and folder.is_named_like_run(survey.grid)
   )
 }
 

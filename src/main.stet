@@ -100,7 +100,9 @@ fn exit_code(survey: Survey) -> u8 {
   spec are_all_done = every state in survey.states { state is :done }
   spec have_strays_stopped = every folder in survey.folders {
     has_new_value = folder.is_stray() and survey.grid.pattern.read_folder(folder.name) is not none
-    if has_new_value or folder.is_named_like_run(survey.grid) { folder.activity is :quiet }
+    if has_new_value or folder.is_named_like_run(survey.grid) {
+      folder.activity is :quiet and folder.evidence.outside_link is none
+    }
   }
 
   claim result is 0 | 1 | 3 | 4

@@ -490,10 +490,8 @@ test "a folder with no job's number yet holds back its run, however it's read" w
   spellings = ["1.5", "2p5", "-4.5e-6"]
   own = [0, 1].map(_ => Text(spellings[each(0..3)]))
   name = bare.fill(own)
-
-  // A folder that doesn't fit is never judged, so a broken link doesn't make it unreadable.
   does_fit = form.read(name) is not none
-  hindrance = if does_fit { each(Hindrance.all) } else { :growing }
+  hindrance = each(Hindrance.all)
   with_sweep("", () => {
     for voltage in spellings {
       for nozzle in spellings { finish(form.fill([voltage, nozzle], "job"), log: "fatal") }
@@ -725,5 +723,29 @@ test "a run that failed in several folders is listed by the latest" with scenari
       stderr: "holes: V50_retry_old: doesn't fit V\{V}\n"
         + "holes: Folders named like runs, but not judged: 1\n",
     }
+  })
+}
+
+test "a folder named like a run is unreadable if a link in it leads out of sight" with scenarios {
+  (file, has_failed) = (each("drop.csv", "solver.log", "core"), each(false, true))
+  with_sweep("V20_d1", () => {
+    finish("V30_d1", log: if has_failed { "diverged" } else { "End" })
+    write_file("sweep/V30_d1_old/out/{file}", "fatal")
+    link("sweep/V30_d1_old/out/frames", "/node7/frames")
+    reason = "can't be examined, out/frames is a broken link that points outside the sweep"
+    stderr = "holes: V30_d1_old: {reason}\nholes: V30_d1_old: doesn't fit V\{V}_d\{d}\n"
+    expect list(at_once) == CommandResult { exit_code: 3, stdout: header, stderr }
+    expect list().stderr.contains("V30_d1_old: may be running")
+  })
+}
+
+test "no other broken link in a folder that doesn't fit holds a run back" with scenarios {
+  with_sweep("V20_d1 V30_d1_old plots30", () => {
+    finish("V30_d1", log: "nan")
+    link("sweep/plots30/frames", "/node7/frames")
+    link("sweep/V30_d1_old/frames", "../gone")
+    link("sweep/V30_d1_old/restart", "../V20_d1")
+    link("sweep/V20_d1/frames", "/node7/frames")
+    expect list(at_once).stdout == "{header}30,1,failed,V30_d1,solver.log says 'nan'\n"
   })
 }

@@ -31,10 +31,15 @@ pub fn Folder.is_named_like_run(self, grid: Grid) -> Bool {
   @is_stray() and not @cells.is_empty() and not grid.is_chance_match(@name)
 }
 
+// A stray can't be judged, so it may be growing behind a broken link whatever else it holds.
+pub fn Folder.is_stopped_stray(self) -> Bool {
+  @is_stray() and @activity is :quiet and @evidence.outside_link is none
+}
+
 // Whether a stray has to be waited for, even if every run in the grid is done. One that fits the
 // pattern appeared during the survey, with a new value.
 pub fn Folder.may_be_unfinished_run(self, grid: Grid) -> Bool {
-  if @activity is :quiet or not @is_stray() { return false }
+  if @is_stopped_stray() or not @is_stray() { return false }
   @is_named_like_run(grid) or grid.pattern.read_folder(@name) is not none
 }
 
@@ -69,11 +74,10 @@ pub spec fn Folder.has_finished(self, criteria: Criteria, required: [Text]) -> B
 }
 
 // What the folder lacks may be on a disk that this machine doesn't see, and nothing shows a crash.
+// Nobody knows what a stray lacks, or whether it crashed.
 pub spec fn Folder.may_be_elsewhere(self, criteria: Criteria, required: [Text]) -> Bool {
-  not @is_stray()
-    and @evidence.outside_link is not none
-    and @evidence.crash is none
-    and not criteria.are_met(@evidence, required)
+  @evidence.outside_link is not none
+    and (@is_stray() or (@evidence.crash is none and not criteria.are_met(@evidence, required)))
 }
 
 // A run's state, as NOTES.md gives it. This mustn't use `Folder.state` or the ranks, which it
@@ -202,8 +206,10 @@ pub fn Survey.of(take grid: Grid, take folders: List<Folder>, criteria: Criteria
 // A folder that looks stopped and unfinished may be growing behind a link that's broken here.
 pub fn Folder.judged_activity(self, criteria: Criteria, expectation: Expectation) -> Activity {
   link = @evidence.outside_link else return @activity
-  if @is_stray() or @activity is not :quiet or @evidence.crash is not none { return @activity }
-  if criteria.failure(@evidence, expectation.required) is none { return :quiet }
+  if @activity is not :quiet { return @activity }
+  has_ended =
+    @evidence.crash is not none or criteria.failure(@evidence, expectation.required) is none
+  if has_ended and not @is_stray() { return :quiet }
   :unknown("{link} is a broken link that points outside the sweep")
 }
 
