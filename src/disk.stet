@@ -6,6 +6,7 @@ import system
 import tasks
 import ./activity { Look, Snapshot }
 import ./grid { Grid }
+import ./jobs { History, JobGlob, JobLog }
 import ./logs
 import ./outputs { Criteria, Evidence }
 import ./survey { Folder }
@@ -112,7 +113,8 @@ fn first_look(
   inside = [top, entries[0].place]
   if folder.own_cell is some(cell) {
     files = own_files(entries, [cell], owners)
-    folder.evidence = evidence_in(files, criteria) catch e { return failed_look(e) }
+    history = history_in(files, criteria.job_logs, inside) catch e { return failed_look(e) }
+    folder.evidence = evidence_in(files, history, criteria) catch e { return failed_look(e) }
     folder.evidence.outside_link = broken_link_out_of(inside, files) catch e {
       return failed_look(e)
     }
@@ -198,13 +200,13 @@ fn target_of(link: Str) -> io.Stat? {
 
 // Returns the name of the first broken link that points into none of these folders.
 fn broken_link_out_of(folders: [Str], files: [Entry]) -> Text? {
-  for entry in files {
-    if entry.stat.kind is not :link { continue }
-    end = where_link_points(entry.place) else continue
-    if not folders.any(folder => is_within(end, folder)) { return entry.name }
-  }
+  files.first_where(entry => entry.is_broken_link_out_of(folders))?.name
+}
 
-  none
+fn Entry.is_broken_link_out_of(self, folders: [Str]) -> Bool {
+  @stat.kind is :link
+    and where_link_points(@place) is some(end)
+    and not folders.any(folder => is_within(end, folder))
 }
 
 // Returns the real path that a link's target would have, or none if it goes round in a circle. The
@@ -285,12 +287,28 @@ fn own_files(entries: [Entry], own_cells: [Int], owners: Owners) -> List<Entry> 
   files
 }
 
-fn evidence_in(files: [Entry], criteria: Criteria) -> Evidence {
+// A job whose log is on a disk that this machine doesn't see is still a try, and may be running.
+fn history_in(files: [Entry], globs: [JobGlob], inside: [Str]) -> History {
+  var found = List<JobLog>()
+  for entry in files {
+    job = jobs.job_of(globs, entry.name) else continue
+    if entry.stat.kind is :file {
+      found.push(JobLog { file: entry.name, job, modified: entry.stat.modified })
+    } else if entry.is_broken_link_out_of(inside) {
+      found.push(JobLog { file: entry.name, job, modified: none })
+    }
+  }
+
+  History.of(found)
+}
+
+fn evidence_in(files: [Entry], history: History, criteria: Criteria) -> Evidence {
   var evidence = Evidence {}
   for entry in files {
     if entry.stat.kind is :link or entry.stat.size == 0 { continue }
+    if outputs.is_left_over(entry.name, entry.stat.modified, history) { continue }
     evidence.add_file(criteria, entry.name)
-    if criteria.is_log(entry.name) {
+    if criteria.is_log(entry.name) or history.latest_logs.has(entry.name) {
       var search = logs.Search.new(criteria.words())
       io.open(path_to(entry.place)).read_with(chunk => search.add(chunk))
       evidence.add_log(criteria, entry.name, search.finish())

@@ -7,6 +7,7 @@ import system
 import ./disk
 import ./doubts
 import ./grid { Extra, Grid }
+import ./jobs { JobGlob }
 import ./naming
 import ./number { Number }
 import ./outputs { Criteria }
@@ -27,6 +28,7 @@ data Options {
   also: List<Text>,            // values that were meant to be tried too, such as voltage=35,40
   outputs: List<Word>,         // a file that each run must have, and not empty, such as '*.csv'
   logs: List<Word>,            // a file to search for words, in place of the usual logs
+  job_logs: List<JobGlob>,     // the scheduler's log of each try, such as 'slurm-{job}.*'
   failures: List<Word>,        // words in a log that mean failure, in place of the usual ones
   success: Word?,              // words that a finished run has in a log
   watch: Duration = 2s,        // how long to watch for growing files
@@ -40,6 +42,7 @@ Options is cli.Cli {
   also as "--also NAME=VALUES",
   outputs as "--expect GLOB",
   logs as "--log GLOB",
+  job_logs as "--job-log GLOB",
   failures as "--failure WORDS",
   success as "--success WORDS"
 }
@@ -48,7 +51,12 @@ Options is cli.Cli {
 data Refusal { message: Text }
 
 fn Options.criteria(self) -> Criteria {
-  var criteria = Criteria { expected: @outputs.map(word => Text(word)), success_word: @success }
+  var criteria = Criteria {
+    expected: @outputs.map(word => Text(word)),
+    job_logs: @job_logs,
+    success_word: @success,
+  }
+
   if not @logs.is_empty() { criteria.logs = @logs.map(word => Text(word)) }
   if not @failures.is_empty() { criteria.failure_words = @failures.map(word => Text(word)) }
   criteria

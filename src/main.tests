@@ -749,3 +749,92 @@ test "no other broken link in a folder that doesn't fit holds a run back" with s
     expect list(at_once).stdout == "{header}30,1,failed,V30_d1,solver.log says 'nan'\n"
   })
 }
+
+const slurm = `--job-log slurm-{job}.*`
+
+// Writes files that are given as PATH=TEXT, with semicolons between them.
+fn write_files(files: Str) {
+  for file in files.split(';') {
+    (path, some(text)) = file.trim().cut('=') else panic("{file} has no text")
+    write_file("sweep/{path}", text)
+  }
+}
+
+test "only the latest try's job logs are judged" with scenarios {
+  with_sweep("", () => {
+    write_files("V20/slurm-99.out=DUE TO TIME LIMIT; V20/slurm-99.err=Killed")
+    write_files("V20/slurm-100.out=End; V30/slurm-98.out=End; V30/slurm-101.out=step 1")
+    write_files("V40/slurm-97.out=Killed; V40/slurm-102.out=End; V40/solver.log=diverged")
+    write_files("V50/slurm-96.out=End; V50/slurm-103.out=")
+    expect list("{at_once} {slurm} --success End") == CommandResult {
+      exit_code: 1,
+      stdout: "V,state,folder,reason\n"
+        + "30,failed,V30,no log says 'End'\n"
+        + "40,failed,V40,solver.log says 'diverged'\n"
+        + "50,failed,V50,it has no output\n",
+    }
+  })
+}
+
+test "the latest job log is searched, and no earlier one, whatever --log says" with scenarios {
+  with_sweep("", () => {
+    write_files("V20_d1/slurm-1.out=fatal; V20_d1/slurm-2.txt=nan")
+    expect list("{at_once} {slurm} --log {each("*.log", "slurm-1.out")}").stdout
+      == "{header}20,1,failed,V20_d1,slurm-2.txt says 'nan'\n"
+  })
+}
+
+test "an earlier try's job log is no output, whether inferred or expected" with scenarios {
+  with_sweep("", () => {
+    write_files("V20_d1/slurm-1.txt=End; V20_d1/slurm-2.out=End; V30_d1/slurm-3.out=End")
+    expect list("{at_once} {slurm}") == CommandResult { stdout: header }
+    expect list("{at_once} {slurm} --expect *.txt").stdout.count("*.txt is missing") == 2
+  })
+}
+
+test "a job log's glob needs exactly one job" with scenarios {
+  with_sweep("V20 V30", () => {
+    result = run_command("sweep {at_once} --job-log {each("slurm-*.out", `{job}_{job}`, `{Job}`)}")
+    expect result.exit_code == 2 and result.stdout == ""
+    expect result.stderr.contains("--job-log") and result.stderr.contains(`exactly one {job}`)
+  })
+}
+
+test "a core dump doesn't count if it's older than an earlier try's job log" with scenarios {
+  (core, core_time) = (each("core.77", "processor0/core"), each(0..=6))
+  with_sweep("", () => {
+    for time in 0..=6 {
+      if time == 1 { write_files("V20_d1/slurm-8.out=Killed") }
+      if time == 3 { write_files("V20_d1/slurm-7.out=") }
+      if time == 5 {
+        write_files("V20_d1/slurm-9.out=End; V30_d1/slurm-6.out=End")
+      }
+
+      if time == core_time { write_files("V20_d1/{core}=x") }
+      wait(1ms)
+    }
+
+    row = if core_time < 3 { "" } else { "20,1,failed,V20_d1,it left the core dump {core}\n" }
+    expect list("{at_once} {slurm}").stdout == header + row
+    expect list("{at_once} {slurm} --expect core*").stdout.count(",failed,") == 2
+  })
+}
+
+test "any other old file still counts" with scenarios {
+  file = each("solver.log", "old/slurm-1.out")
+  with_sweep("", () => {
+    write_files("V20_d1/{file}=nan")
+    wait(1h)
+    write_files("V20_d1/slurm-2.out=End; V20_d1/slurm-3.out=End")
+    expect list("{at_once} {slurm}").stdout == "{header}20,1,failed,V20_d1,{file} says 'nan'\n"
+  })
+}
+
+test "a broken link is a try's job log only if it leads out of sight" with scenarios {
+  (target, exit_code) = each(("/node7/slurm-2.out", 3), ("gone", 1))
+  with_sweep("", () => {
+    write_files("V20_d1/slurm-1.out=Killed")
+    link("sweep/V20_d1/slurm-2.out", target)
+    expect list("{at_once} {slurm}").exit_code == exit_code
+  })
+}

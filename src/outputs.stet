@@ -1,5 +1,7 @@
 // Decides from its files whether a run that has stopped did its job.
 import glob
+import system { FileTime }
+import ./jobs { History, JobGlob }
 
 pub const default_logs: List<Text> = ["*.log", "*.out", "*.err", "log", "log.*"]
 
@@ -20,6 +22,7 @@ pub const default_failure_words: List<Text> = [
 pub data Criteria {
   expected: List<Text> = [],
   logs: List<Text> = default_logs,
+  job_logs: List<JobGlob> = [],
   failure_words: List<Text> = default_failure_words,
   success_word: Text? = none,
 }
@@ -83,6 +86,12 @@ fn is_core_dump(file: Str) -> Bool {
     ["core", .., process] => not process.is_empty() and process.trim_chars(digits).is_empty()
     else => false
   }
+}
+
+// Whether an earlier try left this file behind, so that it doesn't count in judging.
+pub fn is_left_over(file: Str, modified: FileTime, history: History) -> Bool {
+  history.earlier_logs.has(file)
+    or (history.last_earlier_write is some(time) and modified < time and is_core_dump(file))
 }
 
 // Records a file that isn't empty, by its path in the run's folder.

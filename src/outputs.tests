@@ -126,3 +126,9 @@ test "a core dump is core, core.DIGITS or core.ANYTHING.DIGITS, and nothing near
     }
   }
 }
+
+test "a core dump is left over only if it's strictly older than an earlier try's log" {
+  (nanos, last_earlier_write) = (each(4, 5, 6), FileTime.from_seconds(100, 5))
+  history = History { ..History.of([]), last_earlier_write }
+  expect is_left_over("core", FileTime.from_seconds(100, nanos), history) == (nanos == 4)
+}
