@@ -114,6 +114,8 @@ fn first_look(
   if folder.own_cell is some(cell) {
     files = own_files(entries, [cell], owners)
     history = history_in(files, criteria.job_logs, inside) catch e { return failed_look(e) }
+    folder.place = entries[0].place
+    folder.job_count = history.job_count
     folder.evidence = evidence_in(files, history, criteria) catch e { return failed_look(e) }
     folder.evidence.outside_link = broken_link_out_of(inside, files) catch e {
       return failed_look(e)

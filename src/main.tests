@@ -838,3 +838,29 @@ test "a broken link is a try's job log only if it leads out of sight" with scena
     expect list("{at_once} {slurm}").exit_code == exit_code
   })
 }
+
+fn section(title: Str, options: Str) -> List<Text> {
+  output = run_command("sweep {options}").stdout
+  rest = output.cut_text("\n{title}:\n").1 else return []
+  rest.cut_text("\n\n").0.lines().map(line => copy line.trim())
+}
+
+test "a run's tries are added up over its folders that fit" with scenarios {
+  with_sweep("", () => {
+    write_logs("V20 V20_old V30 V30.0 V30_retry", "nan")
+    write_files("V20/slurm-1.out=; V20/slurm-01.err=; V30/slurm-2.out=; V30/slurm-3.out=")
+    once = "V20: solver.log says 'nan'"
+    expect section("To rerun", at_once) == [once, "V30_retry: solver.log says 'nan' (3 tries)"]
+    expect section("To rerun", "{at_once} {slurm}")
+      == [once, "V30_retry: solver.log says 'nan' (4 tries)"]
+  })
+}
+
+test "a folder with several names counts once for each run that it belongs to" with scenarios {
+  with_sweep("", () => {
+    write_files("V30/slurm-1.out=nan; V30/slurm-2.out=nan")
+    for name in ["V20", "V30.0", "V30_retry"] { link("sweep/{name}", "V30") }
+    expect section("To rerun", "{at_once} {slurm}")
+      == ["V20: slurm-2.out says 'nan' (2 tries)", "V30_retry: slurm-2.out says 'nan' (2 tries)"]
+  })
+}

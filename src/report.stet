@@ -72,7 +72,9 @@ fn region_lines(survey: Survey) -> List<Text> {
 
 fn rerun_lines(survey: Survey) -> List<Text> {
   rerun.rows(survey).map(row => {
-    if row.state is :missing { "{row.folder}: missing" } else { "{row.folder}: {row.reason}" }
+    reason = if row.state is :missing { "missing" } else { row.reason }
+    count = if row.tries > 1 { " ({row.tries} tries)" } else { "" }
+    "{row.folder}: {reason}{count}"
   })
 }
 

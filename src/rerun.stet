@@ -4,7 +4,7 @@ import ./retries
 import ./survey { State, Survey }
 
 // A missing run's folder is a name that would fit, and it has no reason.
-pub data Row { cell: Int, state: State, folder: Text, reason: Text }
+pub data Row { cell: Int, state: State, tries: Int, folder: Text, reason: Text }
 
 pub fn rows(survey: Survey) -> List<Row> {
   claim result.map(row => row.cell) == survey.rerun
@@ -12,12 +12,12 @@ pub fn rows(survey: Survey) -> List<Row> {
 
   failures = failures_by_cell(survey)
   survey.rerun.map(cell => {
-    state = survey.states[cell]
+    (state, tries) = (survey.states[cell], survey.tries[cell])
     if state is :failed {
       failure = failures.get(cell) else panic("a failed run has a folder that failed")
-      Row { cell, state, folder: failure.folder, reason: failure.reason }
+      Row { cell, state, tries, folder: failure.folder, reason: failure.reason }
     } else {
-      Row { cell, state, folder: survey.grid.folder_name(cell), reason: "" }
+      Row { cell, state, tries, folder: survey.grid.folder_name(cell), reason: "" }
     }
   })
 }

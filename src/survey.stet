@@ -15,9 +15,12 @@ pub table State | rank: Int | is_hole: Bool {
 }
 
 // A folder is only judged as a run of its own cell, but none of `cells` is rerun while it's
-// growing. Those are all that it may be a run of, including its own.
+// growing. Those are all that it may be a run of, including its own. `place` is its real
+// path, once that's known, and `job_count` is how many jobs have logs in it.
 pub data Folder {
   name: Text,
+  place: Text,
+  job_count: Size = 0,
   own_cell: Int?,
   cells: List<Int>,
   activity: Activity,
@@ -66,7 +69,7 @@ pub fn Folder.unseen(name: Str, grid: Grid) -> Folder {
   }
 
   if own_cell is some(own) { cells.push_unique(own) }
-  Folder { name, own_cell, cells, activity: :changed, evidence: Evidence {} }
+  Folder { name, place: name, own_cell, cells, activity: :changed, evidence: Evidence {} }
 }
 
 pub spec fn Folder.has_finished(self, criteria: Criteria, required: [Text]) -> Bool {
@@ -108,12 +111,22 @@ pub spec fn true_state(
   }
 }
 
+// Each of a run's folders is at least one try, but counts once however many names it has.
+pub spec fn true_tries(cell: Int, folders: [Folder]) -> Int {
+  last = folders.last() else return 0
+  others = folders[..folders.size - 1]
+  is_repeat = any each in others { each.own_cell == cell and each.place == last.place }
+  added = if last.own_cell == cell and not is_repeat { max(last.job_count, 1) } else { 0 }
+  true_tries(cell, others) + added
+}
+
 pub type Survey {
   pub readonly grid: Grid,
   pub readonly folders: List<Folder>,
   pub readonly criteria: Criteria,
   pub readonly expectation: Expectation,
   pub readonly states: List<State>,  // one for each cell
+  pub readonly tries: List<Int>,     // one for each cell
   pub readonly rerun: List<Int>,
   pub readonly regions: List<Region>,
 }
@@ -137,6 +150,9 @@ pub type Survey {
   claim every cell, state in @states {
     state == true_state(cell, @folders, @criteria, @expectation.required)
   }
+
+  claim @tries.size == @grid.cell_count
+  claim every cell, count in @tries { count == true_tries(cell, @folders) }
 
   // The list has each run that has no folder, or only folders that failed, once and in order.
   claim every cell: Int {
@@ -198,9 +214,19 @@ pub fn Survey.of(take grid: Grid, take folders: List<Folder>, criteria: Criteria
     }
   }
 
+  tries = tries_by_cell(grid.cell_count, folders)
   is_hole = states.map(state => state.is_hole)
   cover = regions.cover(grid.sizes, is_hole)
-  Survey { grid, folders, criteria, expectation, states, rerun: holes_in(is_hole), regions: cover }
+  Survey {
+    grid,
+    folders,
+    criteria,
+    expectation,
+    states,
+    tries,
+    rerun: holes_in(is_hole),
+    regions: cover,
+  }
 }
 
 // A folder that looks stopped and unfinished may be growing behind a link that's broken here.
@@ -240,6 +266,19 @@ fn raise(edit states: [State], cells: [Int], state: State) {
   for cell in cells {
     if state.rank > states[cell].rank { states[cell] = state }
   }
+}
+
+fn tries_by_cell(cell_count: Size, folders: [Folder]) -> List<Int> {
+  claim result.size == cell_count
+  claim every cell, count in result { count == true_tries(cell, folders) }
+
+  var tries = List.filled(cell_count, 0), counted = Set<(Int, Text)>()
+  for folder in folders {
+    cell = folder.own_cell else continue
+    if counted.add((cell, folder.place)) { tries[cell] += max(folder.job_count, 1) }
+  }
+
+  tries
 }
 
 fn holes_in(is_hole: [Bool]) -> List<Int> {
