@@ -10,7 +10,7 @@ import ./grid { Extra, Grid }
 import ./jobs { JobGlob }
 import ./naming
 import ./number { Number }
-import ./outputs { Criteria }
+import ./outputs { Criteria, TryLimit }
 import ./pattern { Pattern, Reading }
 import ./report
 import ./rerun
@@ -20,7 +20,7 @@ type Word = Text where not it.is_blank(), "can't be blank"
 
 // Finds the missing and failed runs in a folder that has one subfolder for each run.
 // Exits with 0 if all are done, 1 if some need a rerun, 3 if none do yet, 4 if there's nothing to
-// rerun or wait for but someone should look, and 2 on an error.
+// rerun or wait for but someone should look, as when a run was given up, and 2 on an error.
 data Options {
   folder: cli.File,
   list: Bool,                  // print only the rerun list, as CSV
@@ -31,6 +31,7 @@ data Options {
   job_logs: List<JobGlob>,     // the scheduler's log of each try, such as 'slurm-{job}.*'
   failures: List<Word>,        // words in a log that mean failure, in place of the usual ones
   success: Word?,              // words that a finished run has in a log
+  max_tries: TryLimit?,        // give up on a failed run that has had this many tries
   watch: Duration = 2s,        // how long to watch for growing files
   settle: Duration = 5m,       // how long after its last write a run still counts as running
   max_runs: Size = 1_000_000,  // refuse a larger grid, as a misreading of the names
@@ -44,7 +45,8 @@ Options is cli.Cli {
   logs as "--log GLOB",
   job_logs as "--job-log GLOB",
   failures as "--failure WORDS",
-  success as "--success WORDS"
+  success as "--success WORDS",
+  max_tries as "--max-tries N"
 }
 
 // Why there's no survey, in words for the user.
@@ -55,6 +57,7 @@ fn Options.criteria(self) -> Criteria {
     expected: @outputs.map(word => Text(word)),
     job_logs: @job_logs,
     success_word: @success,
+    max_tries: @max_tries,
   }
 
   if not @logs.is_empty() { criteria.logs = @logs.map(word => Text(word)) }
@@ -106,6 +109,10 @@ fn Options.grid_for(self, names: [Text]) -> Grid {
 
 fn exit_code(survey: Survey) -> u8 {
   spec are_all_done = every state in survey.states { state is :done }
+  spec are_all_settled = every cell, state in survey.states {
+    state is :done or survey.given_up.has(cell)
+  }
+
   spec have_strays_stopped = every folder in survey.folders {
     has_new_value = folder.is_stray() and survey.grid.pattern.read_folder(folder.name) is not none
     if has_new_value or folder.is_named_like_run(survey.grid) {
@@ -114,20 +121,22 @@ fn exit_code(survey: Survey) -> u8 {
   }
 
   claim result is 0 | 1 | 3 | 4
-  claim (result is 0 | 4) == (are_all_done and have_strays_stopped)
+  claim (result is 0 | 4) == (are_all_settled and have_strays_stopped)
   claim (result == 0)
     == (are_all_done
       and have_strays_stopped
       and survey.expectation.rare.is_empty()
       and every folder in survey.folders { not folder.is_named_like_run(survey.grid) })
-  claim (result == 1) == any state in survey.states { state is :missing | :failed }
+  claim (result == 1) == any cell, state in survey.states {
+    state is :missing | :failed and not survey.given_up.has(cell)
+  }
 
   // The first run on the list is a hole.
   prove if survey.rerun.first() is some(cell) { survey.states[cell] is :missing | :failed }
   if not survey.rerun.is_empty() { return 1 }
-  if survey.states.any(state => state is not :done) { return 3 }
+  if survey.states.any(state => state is :running | :unreadable) { return 3 }
   if survey.folders.any(folder => folder.may_be_unfinished_run(survey.grid)) { return 3 }
-  if doubts.need_a_look(survey) { 4 } else { 0 }
+  if not survey.given_up.is_empty() or doubts.need_a_look(survey) { 4 } else { 0 }
 }
 
 fn run(options: Options) -> u8 {
@@ -145,6 +154,7 @@ fn run(options: Options) -> u8 {
 // What the list leaves out goes to standard error, where it doesn't disturb a script.
 fn print_list(survey: Survey) {
   print(rerun.as_csv(survey))
+  for line in report.run_lines(survey, survey.given_up) { warn("given up: {line}") }
   for line in report.left_alone_lines(survey) { warn(line) }
   for name in report.stray_lines(survey) {
     warn("{name}: doesn't fit {survey.grid.pattern.text()}")

@@ -246,6 +246,9 @@ table Retry | suffix: Str {
   repeated  | "_rerun11_retry"
 }
 
+type JobCount = Int where 0 <= it <= 3
+type SmallLimit = Int where 1 <= it <= 5
+
 data Attempt {
   voltage: Step,
   nozzle: PositiveStep,
@@ -253,6 +256,7 @@ data Attempt {
   fate: Fate,
   is_stray: Bool,
   retry: Retry = :original,
+  jobs: JobCount = 0,
 }
 
 type Attempts = List<Attempt> where it.size <= 12
@@ -275,7 +279,19 @@ fn Attempt.name(self) -> Text {
 fn Attempt.mentions(self, step: Step) -> Bool { [@voltage.abs(), @nozzle].has(step.abs()) }
 
 // `strays` are the folders that don't fit, but are named like this run.
-data ModelRun { values: Text, state: State, strays: List<Attempt> }
+data ModelRun { values: Text, state: State, own: List<Attempt>, strays: List<Attempt> }
+
+fn ModelRun.tries(self) -> Int { @own.sum(attempt => max(attempt.jobs, 1)) }
+
+fn ModelRun.is_given_up(self, max_tries: SmallLimit?) -> Bool {
+  @state is :failed and max_tries is some(limit) and @tries() >= limit
+}
+
+fn ModelRun.failure_line(self) -> Text {
+  latest = @own.sorted_by(attempt => (-Int(attempt.retry), attempt.name()))[0]
+  reason = if latest.fate is :crashed { "solver.log says 'fatal'" } else { "no log says 'End'" }
+  "{latest.name()}: {reason}{if @tries() > 1 { " ({@tries()} tries)" } else { "" }}"
+}
 
 // Returns each run in the grid, by the rules in NOTES.md.
 fn model_runs(attempts: [Attempt]) -> List<ModelRun> {
@@ -294,7 +310,7 @@ fn model_runs(attempts: [Attempt]) -> List<ModelRun> {
 
       live_strays = strays.filter(attempt => not attempt.fate.has_stopped)
       state = model_state((own + live_strays).map(attempt => attempt.fate))
-      runs.push(ModelRun { values: "{spelled(voltage)},{spelled(nozzle)}", state, strays })
+      runs.push(ModelRun { values: "{spelled(voltage)},{spelled(nozzle)}", state, own, strays })
     }
   }
 
@@ -308,29 +324,38 @@ fn model_state(fates: [Fate]) -> State {
   if fates.is_empty() { :missing } else { :failed }
 }
 
-fn check_against_model(attempts: [Attempt]) {
+fn check_against_model(attempts: [Attempt], max_tries: SmallLimit?) {
   runs = model_runs(attempts)
-  holes = runs.filter(run => run.state is :missing | :failed)
+  given_up = runs.filter(run => run.is_given_up(max_tries))
+  holes = runs.filter(run => run.state is :missing | :failed and not given_up.has(run))
   strays = attempts.filter(attempt => runs.any(run => run.strays.has(attempt)))
   unjudged = strays.count(stray => stray.fate.has_stopped)
-  must_wait = runs.any(run => run.state is not :done) or unjudged < strays.size
+  must_wait = runs.any(run => run.state is :running | :unreadable) or unjudged < strays.size
 
   // Strays could outvote the other names, and a dash in every name is taken for a separator.
   needs_pattern = attempts.any(each => each.is_stray) or attempts.all(each => each.voltage < 0)
-  option = if needs_pattern { ` --pattern V{V}_d{d}` } else { "" }
+  var options = "--success End --settle 0s {slurm}"
+  if needs_pattern { options.add(` --pattern V{V}_d{d}`) }
+  if max_tries is some(limit) { options.add(" --max-tries {limit}") }
   with_sweep("", () => {
     for attempt in attempts {
       finish(attempt.name(), log: attempt.fate.log)
+      for job in 1..=attempt.jobs {
+        text = if job < attempt.jobs { "Killed\nEnd\n" } else { "" }
+        write_file("sweep/{attempt.name()}/slurm-{8 + job}.err", text)
+      }
+
       if attempt.fate is :unreadable {
         main_host().edit_disk(disk => disk.denied.push("sweep/{attempt.name()}/solver.log"))
       }
     }
 
-    process = start_command("sweep --list --success End --settle 0s{option}")
+    process = start_command("sweep --list {options}")
     wait(1s)
     for attempt in attempts {
       if attempt.fate is :growing {
-        write_file("sweep/{attempt.name()}/drop.csv", "longer than it was")
+        file = if attempt.jobs > 1 { "slurm-9.err" } else { "drop.csv" }
+        write_file("sweep/{attempt.name()}/{file}", "longer than it was")
       }
     }
 
@@ -338,7 +363,7 @@ fn check_against_model(attempts: [Attempt]) {
       1
     } else if must_wait {
       3
-    } else if unjudged > 0 {
+    } else if unjudged > 0 or not given_up.is_empty() {
       4
     } else {
       0
@@ -347,20 +372,27 @@ fn check_against_model(attempts: [Attempt]) {
     expect process.wait_for_exit(1m) == expected_code
     expect process.stdout().lines()[1..].map(row => row.split(',').list()[..3].join(","))
       == holes.map(run => "{run.values},{run.state.name}")
+    expect process.stderr().lines().filter(line => line.contains("given up")).join("\n")
+      == given_up.map(run => "holes: given up: {run.failure_line()}").join("\n")
     expect process.stderr().ends_with("but not judged: {unjudged}\n") == (unjudged > 0)
   })
 }
 
-test "the rerun list matches a simple model" (first: Attempt, more: Attempts) with scenarios {
+test "the rerun list matches a simple model" (
+  first: Attempt,
+  more: Attempts,
+  max_tries: SmallLimit?,
+) with scenarios {
   attempts = [Attempt { ..first, is_stray: false }] + more
-  check_against_model(Map.of(attempts, attempt => (attempt.name(), attempt)).values())
+  check_against_model(Map.of(attempts, attempt => (attempt.name(), attempt)).values(), max_tries)
 }
 
 test "every pair of folders for one run matches the model" with scenarios {
   first = Attempt { voltage: -1, nozzle: 0, spelling: 0, fate: each(Fate.all), is_stray: false }
   (is_stray, retry) = (each(false, true), each(Retry.original, Retry.second))
   second = Attempt { ..first, spelling: 2, fate: each(Fate.all), is_stray, retry }
-  check_against_model([first, second, Attempt { ..first, voltage: 2, fate: :finished }])
+  max_tries: SmallLimit? = if each(false, true) { 2 } else { none }
+  check_against_model([first, second, Attempt { ..first, voltage: 2, fate: :finished }], max_tries)
 }
 
 test "a growing run isn't rerun because a dot joins other digits to its name" with scenarios {
@@ -862,5 +894,80 @@ test "a folder with several names counts once for each run that it belongs to" w
     for name in ["V20", "V30.0", "V30_retry"] { link("sweep/{name}", "V30") }
     expect section("To rerun", "{at_once} {slurm}")
       == ["V20: slurm-2.out says 'nan' (2 tries)", "V30_retry: slurm-2.out says 'nan' (2 tries)"]
+  })
+}
+
+test "without --job-log, numbered logs are stages of one try" with scenarios {
+  with_sweep("", () => {
+    write_files("V20/slurm-1.out=End; V30/slurm-2.out=Killed; V30/slurm-9.out=End")
+    stdout = "V,state,folder,reason\n30,failed,V30,slurm-2.out says 'killed'\n"
+    expect list("{at_once} --max-tries 2") == CommandResult { exit_code: 1, stdout }
+  })
+}
+
+test "a run that's given up stays a hole, but has its own section" with scenarios {
+  with_sweep("", () => {
+    write_files("V20/drop.o1=End; V30/drop.o2=step 1; V30/drop.e2=fatal")
+    write_files("V30/drop.o5=step 1; V30/drop.e5=Killed")
+    write_files("V40/drop.o3=diverged; V40/drop.o6=diverged; V40_retry/drop.o7=nan")
+    expected = """
+      Grid of 3 runs:
+        named V\{V}
+        V = 20, 30, 40
+
+      Outcome:
+        1 done, 2 failed
+        each run is expected to have drop.o*
+
+      Holes:
+        high V (30 and up): 2 failed
+
+      To rerun:
+        V30: drop.e5 says 'killed' (2 tries)
+
+      Given up:
+        V40_retry: drop.o7 says 'nan' (3 tries)
+
+      """
+    command = "sweep {at_once} --job-log drop.o\{job} --job-log drop.e\{job} --max-tries 3"
+    expect run_command(command) == CommandResult { exit_code: 1, stdout: expected }
+    link("sweep/V20_retry", "/node7/V20")
+    expect run_command(command).stdout.starts_with("{expected}\nLeft alone:\n")
+  })
+}
+
+test "someone should look when the only holes were given up" with scenarios {
+  with_sweep("", () => {
+    write_logs("V20", "End\n")
+    write_logs("V30 V30_retry", "diverged\n")
+    expect list("{at_once} --max-tries 2") == CommandResult {
+      exit_code: 4,
+      stdout: "V,state,folder,reason\n",
+      stderr: "holes: given up: V30_retry: solver.log says 'diverged' (2 tries)\n",
+    }
+  })
+}
+
+test "a run that's given up doesn't hide one to wait for, or a missing one" with scenarios {
+  with_sweep("V20", () => {
+    write_logs("V30", "nan")
+    hinder(each("V40", "V20_old"), each(Hindrance.growing, Hindrance.out_of_sight))
+    result = list("--expect drop.csv --max-tries 1")
+    expect result.exit_code == 3
+    expect result.stderr.starts_with("holes: given up: V30: solver.log says 'nan'\n")
+    expect section("To rerun", "--expect drop.csv --max-tries 1 --also V=50") == ["V50: missing"]
+  })
+}
+
+test "a run is allowed at least one try" with scenarios {
+  with_sweep("V20", () => {
+    result = list("--max-tries {each("0", "-1", "1.5", "many")}")
+    expect result.exit_code == 2 and result.stdout == "" and result.stderr.contains("--max-tries")
+  })
+}
+
+test "the help gives the options for tries" with scenarios {
+  with_sweep("", () => {
+    expect run_command("--help").stdout.contains(each("--job-log GLOB", "--max-tries N"))
   })
 }

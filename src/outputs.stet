@@ -18,6 +18,8 @@ pub const default_failure_words: List<Text> = [
   "due to time limit",
 ]
 
+pub type TryLimit = Int where it >= 1
+
 // What the user asks of a run. If `expected` is empty, the runs themselves say what's usual.
 pub data Criteria {
   expected: List<Text> = [],
@@ -25,6 +27,7 @@ pub data Criteria {
   job_logs: List<JobGlob> = [],
   failure_words: List<Text> = default_failure_words,
   success_word: Text? = none,
+  max_tries: TryLimit? = none,
 }
 
 // What one run's files show. `outputs` has the expected patterns that they match, or if there are

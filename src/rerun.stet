@@ -1,4 +1,4 @@
-// The list of runs to do again.
+// The lists of runs to do again, and of those that were given up.
 import csv
 import ./retries
 import ./survey { State, Survey }
@@ -6,12 +6,13 @@ import ./survey { State, Survey }
 // A missing run's folder is a name that would fit, and it has no reason.
 pub data Row { cell: Int, state: State, tries: Int, folder: Text, reason: Text }
 
-pub fn rows(survey: Survey) -> List<Row> {
-  claim result.map(row => row.cell) == survey.rerun
+pub fn rows(survey: Survey, cells: [Int]) -> List<Row> {
+  claim result.map(row => row.cell) == cells
   claim every row in result { survey.states.get(row.cell) == row.state }
 
+  if cells.is_empty() { return [] }
   failures = failures_by_cell(survey)
-  survey.rerun.map(cell => {
+  cells.map(cell => {
     (state, tries) = (survey.states[cell], survey.tries[cell])
     if state is :failed {
       failure = failures.get(cell) else panic("a failed run has a folder that failed")
@@ -40,7 +41,7 @@ fn failures_by_cell(survey: Survey) -> Map<Int, Failure> {
 pub fn as_csv(survey: Survey) -> Text {
   var writer = csv.Writer.for_programs(',', :lf)
   writer.write_row(survey.grid.axes.map(axis => axis.name) + ["state", "folder", "reason"])
-  for row in rows(survey) {
+  for row in rows(survey, survey.rerun) {
     values = survey.grid.values_of(row.cell).map(reading => reading.value.text())
     writer.write_row(values + [row.state.name, row.folder, row.reason])
   }

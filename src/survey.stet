@@ -1,7 +1,7 @@
 // Puts what was seen of each folder together into the state of each run in the grid.
 import ./activity { Activity }
 import ./grid { Grid }
-import ./outputs { Criteria, Evidence, Expectation }
+import ./outputs { Criteria, Evidence, Expectation, TryLimit }
 import ./pattern { Reading }
 import ./regions { Region }
 
@@ -128,21 +128,23 @@ pub type Survey {
   pub readonly states: List<State>,  // one for each cell
   pub readonly tries: List<Int>,     // one for each cell
   pub readonly rerun: List<Int>,
+  pub readonly given_up: List<Int>,
   pub readonly regions: List<Region>,
 }
   claim every folder in @folders { folder.is_placed_in(@grid) }
 
-  // A run that may still be growing is never rerun, whatever its other folders look like.
+  // A run that may still be growing is never rerun or given up, whatever its other folders look
+  // like.
   claim every folder in @folders {
     if folder.activity is not :quiet or folder.may_be_elsewhere(@criteria, @expectation.required) {
-      every cell in folder.cells { not @rerun.has(cell) }
+      every cell in folder.cells { not @rerun.has(cell) and not @given_up.has(cell) }
     }
   }
 
   // Nor is a run that has finished in any folder.
   claim every folder in @folders {
     if folder.has_finished(@criteria, @expectation.required) {
-      folder.own_cell is some(cell) and not @rerun.has(cell)
+      folder.own_cell is some(cell) and not @rerun.has(cell) and not @given_up.has(cell)
     }
   }
 
@@ -154,9 +156,9 @@ pub type Survey {
   claim @tries.size == @grid.cell_count
   claim every cell, count in @tries { count == true_tries(cell, @folders) }
 
-  // The list has each run that has no folder, or only folders that failed, once and in order.
+  // The two lists have each run that has no folder, or only folders that failed, once and in order.
   claim every cell: Int {
-    @rerun.has(cell)
+    (@rerun.has(cell) or @given_up.has(cell))
       == (0 <= cell < @grid.cell_count and every folder in @folders {
         if folder.cells.has(cell) {
           folder.activity is :quiet
@@ -168,8 +170,18 @@ pub type Survey {
   }
 
   claim every at in 1..@rerun.size { @rerun[at - 1] < @rerun[at] }
+  claim every at in 1..@given_up.size { @given_up[at - 1] < @given_up[at] }
+  claim every cell in @given_up { not @rerun.has(cell) }
   claim every cell: Int {
-    @rerun.has(cell) == (@states.get(cell) is some(:missing | :failed))
+    (@rerun.has(cell) or @given_up.has(cell)) == (@states.get(cell) is some(:missing | :failed))
+  }
+
+  // A run is given up just when it has failed, and has had all the tries that the user allows.
+  claim every cell: Int {
+    @given_up.has(cell)
+      == (@states.get(cell) is some(:failed)
+        and @criteria.max_tries is some(limit)
+        and true_tries(cell, @folders) >= limit)
   }
 
   // The regions have only missing or failed runs, and together they have them all.
@@ -179,10 +191,11 @@ pub type Survey {
       == (@states.get(cell) is some(:missing | :failed))
   }
 
-// No run on the list has the values in the name of a folder that may be growing or has finished.
+// No run on either list has the values in the name of a folder that may be growing or has finished.
 pub proof fn good_work_is_never_redone(survey: Survey, folder: Folder, run: [Reading], cell: Int) {
   require survey.folders.has(folder) and survey.grid.pattern.read_folder(folder.name) == run
-  require survey.grid.is_cell_for(cell, run) and survey.rerun.has(cell)
+  require survey.grid.is_cell_for(cell, run)
+    and (survey.rerun.has(cell) or survey.given_up.has(cell))
   claim folder.activity is :quiet
   claim not survey.criteria.are_met(folder.evidence, survey.expectation.required)
   claim folder.evidence.outside_link is none or folder.evidence.crash is not none
@@ -216,6 +229,9 @@ pub fn Survey.of(take grid: Grid, take folders: List<Folder>, criteria: Criteria
 
   tries = tries_by_cell(grid.cell_count, folders)
   is_hole = states.map(state => state.is_hole)
+  is_given_up =
+    List.filled_by(states.size, cell => gives_up(states[cell], tries[cell], criteria.max_tries))
+  is_rerun = List.filled_by(states.size, cell => is_hole[cell] and not is_given_up[cell])
   cover = regions.cover(grid.sizes, is_hole)
   Survey {
     grid,
@@ -224,7 +240,8 @@ pub fn Survey.of(take grid: Grid, take folders: List<Folder>, criteria: Criteria
     expectation,
     states,
     tries,
-    rerun: holes_in(is_hole),
+    rerun: cells_where(is_rerun),
+    given_up: cells_where(is_given_up),
     regions: cover,
   }
 }
@@ -281,16 +298,20 @@ fn tries_by_cell(cell_count: Size, folders: [Folder]) -> List<Int> {
   tries
 }
 
-fn holes_in(is_hole: [Bool]) -> List<Int> {
+fn gives_up(state: State, tries: Int, max_tries: TryLimit?) -> Bool {
+  state is :failed and max_tries is some(limit) and tries >= limit
+}
+
+fn cells_where(is_chosen: [Bool]) -> List<Int> {
   claim every cell: Int {
-    result.has(cell) == (0 <= cell < is_hole.size and is_hole[cell])
+    result.has(cell) == (0 <= cell < is_chosen.size and is_chosen[cell])
   }
 
   claim every at in 1..result.size { result[at - 1] < result[at] }
 
   var cells = List<Int>()
-  for cell in 0..is_hole.size {
-    if is_hole[cell] { cells.push(cell) }
+  for cell in 0..is_chosen.size {
+    if is_chosen[cell] { cells.push(cell) }
   }
 
   cells
