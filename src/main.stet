@@ -154,7 +154,7 @@ fn run(options: Options) -> u8 {
 // What the list leaves out goes to standard error, where it doesn't disturb a script.
 fn print_list(survey: Survey) {
   print(rerun.as_csv(survey))
-  for line in report.run_lines(survey, survey.given_up) { warn("given up: {line}") }
+  for line in report.run_lines(rerun.given_up_rows(survey)) { warn("given up: {line}") }
   for line in report.left_alone_lines(survey) { warn(line) }
   for name in report.stray_lines(survey) {
     warn("{name}: doesn't fit {survey.grid.pattern.text()}")

@@ -4,7 +4,7 @@ import ./activity { Activity }
 import ./doubts
 import ./grid { Grid }
 import ./regions
-import ./rerun
+import ./rerun { Row }
 import ./survey { State, Survey }
 import ./wording
 
@@ -14,8 +14,8 @@ pub fn text(survey: Survey) -> Text {
   add_section(edit report, "Grid of {grid.cell_count.with_noun("run", "runs")}", grid_lines(grid))
   add_section(edit report, "Outcome", outcome_lines(survey))
   add_section(edit report, "Holes", region_lines(survey))
-  add_section(edit report, "To rerun", run_lines(survey, survey.rerun))
-  add_section(edit report, "Given up", run_lines(survey, survey.given_up))
+  add_section(edit report, "To rerun", run_lines(rerun.rows(survey)))
+  add_section(edit report, "Given up", run_lines(rerun.given_up_rows(survey)))
   add_section(edit report, "Left alone", left_alone_lines(survey))
   add_section(edit report, "Folders that don't fit the pattern", stray_lines(survey))
   add_section(edit report, "Worth checking", doubts.about(survey))
@@ -71,8 +71,8 @@ fn region_lines(survey: Survey) -> List<Text> {
   lines.sorted_by(line => -line.0).map(line => line.1)
 }
 
-pub fn run_lines(survey: Survey, cells: [Int]) -> List<Text> {
-  rerun.rows(survey, cells).map(row => {
+pub fn run_lines(rows: [Row]) -> List<Text> {
+  rows.map(row => {
     reason = if row.state is :missing { "missing" } else { row.reason }
     count = if row.tries > 1 { " ({row.tries} tries)" } else { "" }
     "{row.folder}: {reason}{count}"

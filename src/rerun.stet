@@ -6,9 +6,23 @@ import ./survey { State, Survey }
 // A missing run's folder is a name that would fit, and it has no reason.
 pub data Row { cell: Int, state: State, tries: Int, folder: Text, reason: Text }
 
-pub fn rows(survey: Survey, cells: [Int]) -> List<Row> {
+pub fn rows(survey: Survey) -> List<Row> {
+  claim result.map(row => row.cell) == survey.rerun
+  claim every row in result { survey.states.get(row.cell) == row.state }
+
+  rows_for(survey, survey.rerun)
+}
+
+pub fn given_up_rows(survey: Survey) -> List<Row> {
+  claim result.map(row => row.cell) == survey.given_up
+
+  rows_for(survey, survey.given_up)
+}
+
+fn rows_for(survey: Survey, cells: [Int]) -> List<Row> {
   claim result.map(row => row.cell) == cells
   claim every row in result { survey.states.get(row.cell) == row.state }
+  claim every row in result { survey.tries.get(row.cell) == row.tries }
 
   if cells.is_empty() { return [] }
   failures = failures_by_cell(survey)
@@ -41,7 +55,7 @@ fn failures_by_cell(survey: Survey) -> Map<Int, Failure> {
 pub fn as_csv(survey: Survey) -> Text {
   var writer = csv.Writer.for_programs(',', :lf)
   writer.write_row(survey.grid.axes.map(axis => axis.name) + ["state", "folder", "reason"])
-  for row in rows(survey, survey.rerun) {
+  for row in rows(survey) {
     values = survey.grid.values_of(row.cell).map(reading => reading.value.text())
     writer.write_row(values + [row.state.name, row.folder, row.reason])
   }

@@ -290,7 +290,13 @@ fn tries_by_cell(cell_count: Size, folders: [Folder]) -> List<Int> {
   claim every cell, count in result { count == true_tries(cell, folders) }
 
   var tries = List.filled(cell_count, 0), counted = Set<(Int, Text)>()
-  for folder in folders {
+  for at, folder in folders {
+    invariant every cell in 0..tries.size { tries[cell] == true_tries(cell, folders[..at]) }
+    invariant every key: (Int, Text) {
+      counted.has(key)
+        == any each in folders[..at] { each.own_cell == key.0 and each.place == key.1 }
+    }
+
     cell = folder.own_cell else continue
     if counted.add((cell, folder.place)) { tries[cell] += max(folder.job_count, 1) }
   }
