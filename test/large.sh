@@ -30,6 +30,19 @@ expect_line '  high V (41 and up) with the lowest d (1), at every pw: 200 missin
 expect_line '  low V (up to 5) with the highest pw (2), at every d: 100 failed'
 [ "$(grep -c 'at every' out)" = 2 ]
 
+# Each failed run is tried again, and those with the lowest V diverge again.
+grep '/V[1-5]_pw2_' folders | while read -r folder; do
+  mkdir "${folder}_retry"
+  case $folder in
+    */V1_*) echo diverged ;;
+    *) echo End ;;
+  esac > "${folder}_retry/solver.log"
+done
+
+survey sweep --job-log 'slurm-{job}.*' --max-tries 2
+expect_line '  19780 done, 200 missing, 20 failed'
+[ "$(sed -n '/^Given up:/,$p' out | grep -c '(2 tries)')" = 20 ]
+
 for n in $(seq 100); do
   mkdir -p "diagonal/a${n}_b${n}_c$n"
   echo End > "diagonal/a${n}_b${n}_c$n/solver.log"
