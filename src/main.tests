@@ -971,3 +971,81 @@ test "the help gives the options for tries" with scenarios {
     expect run_command("--help").stdout.contains(each("--job-log GLOB", "--max-tries N"))
   })
 }
+
+const list_header = "V,state,folder,reason\n"
+
+test "a run doesn't become done by dying silently again and again" with scenarios {
+  with_sweep("V20 V25", () => {
+    write_logs("V30 V30_retry V30_retry2", "step 1\n")
+    line = "V30_retry2: drop.csv is missing or empty (3 tries)"
+    expected = """
+      Grid of 3 runs:
+        named V\{V}
+        V = 20, 25, 30
+
+      Outcome:
+        2 done, 1 failed
+        each run is expected to have solver.log, drop.csv
+
+      Holes:
+        the highest V (30): 1 failed
+
+      To rerun:
+        {line}
+
+      """
+    expect run_command("sweep {at_once}") == CommandResult { exit_code: 1, stdout: expected }
+    expect list("{at_once} --max-tries 3")
+      == CommandResult { exit_code: 4, stdout: list_header, stderr: "holes: given up: {line}\n" }
+  })
+}
+
+test "one run's many folders don't make its extra output expected" with scenarios {
+  with_sweep("V20 V20.0 V20_retry V30 V40", () => {
+    write_files("V20/plot.png=x; V20.0/plot.png=x; V20_retry/plot.png=x")
+    expected = """
+      Grid of 3 runs:
+        named V\{V}
+        V = 20, 30, 40
+
+      Outcome:
+        3 done
+        each run is expected to have drop.csv, solver.log
+
+      Worth checking:
+        Under half of the runs have plot.png. To say what they all need, use --expect
+
+      """
+    expect run_command("sweep {at_once}") == CommandResult { exit_code: 4, stdout: expected }
+  })
+}
+
+test "a run votes for an output that only an earlier try has" with scenarios {
+  with_sweep("V20 V30", () => {
+    write_logs("V30_retry V40 V50", "step 1\n")
+    expect list(at_once) == CommandResult {
+      exit_code: 1,
+      stdout: list_header
+        + "40,failed,V40,drop.csv is missing or empty\n"
+        + "50,failed,V50,drop.csv is missing or empty\n",
+    }
+  })
+}
+
+test "two unfinished tries don't add up to a finished run" with scenarios {
+  with_sweep("V20", () => {
+    write_files("V30/drop.csv=1; V30_retry/solver.log=step 1")
+    stdout = "{list_header}30,failed,V30_retry,drop.csv is missing or empty\n"
+    expect list(at_once) == CommandResult { exit_code: 1, stdout }
+  })
+}
+
+test "a try that crashed adds nothing to its run's vote" with scenarios {
+  with_sweep("V20 V30_retry V40", () => {
+    finish("V30", log: "diverged\n")
+    write_files("V20/plot.png=x; V30/plot.png=x")
+    result = list(at_once)
+    expect result.exit_code == 4 and result.stdout == list_header
+    expect result.stderr.contains("Under half of the runs have plot.png.")
+  })
+}
