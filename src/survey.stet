@@ -1,4 +1,6 @@
 // Puts what was seen of each folder together into the state of each run in the grid.
+part proofs/survey
+
 import ./activity { Activity }
 import ./grid { Grid }
 import ./outputs { Criteria, Evidence, Expectation, TryLimit }
@@ -120,6 +122,33 @@ pub spec fn true_tries(cell: Int, folders: [Folder]) -> Int {
   true_tries(cell, others) + added
 }
 
+// The runs that have stopped and look healthy in some folder, with all these outputs in it.
+pub spec fn healthy_runs(folders: [Folder], criteria: Criteria, having: [Text]) -> SpecSet<Int> {
+  claim every cell: Int {
+    result.has(cell) == any each in folders {
+      each.own_cell == cell and each.has_finished(criteria, having)
+    }
+  }
+
+  SpecSet.of(
+    folders.filter(each => each.has_finished(criteria, having)).filter_map(each => each.own_cell)
+  )
+}
+
+// Unless the user said, an output is expected just when at least half of the healthy runs have it.
+pub spec fn is_true_expectation(found: Expectation, folders: [Folder], criteria: Criteria) -> Bool {
+  if not criteria.expected.is_empty() {
+    return found.required == criteria.expected and found.rare.is_empty()
+  }
+
+  every output: Text {
+    votes = healthy_runs(folders, criteria, [output]).size()
+    has_half = 2 * votes >= healthy_runs(folders, criteria, []).size()
+    found.required.has(output) == (votes > 0 and has_half)
+      and found.rare.has(output) == (votes > 0 and not has_half)
+  }
+}
+
 pub type Survey {
   pub readonly grid: Grid,
   pub readonly folders: List<Folder>,
@@ -147,6 +176,8 @@ pub type Survey {
       folder.own_cell is some(cell) and not @rerun.has(cell) and not @given_up.has(cell)
     }
   }
+
+  claim is_true_expectation(@expectation, @folders, @criteria)
 
   claim @states.size == @grid.cell_count
   claim every cell, state in @states {
@@ -203,6 +234,33 @@ pub proof fn good_work_is_never_redone(survey: Survey, folder: Folder, run: [Rea
   prove survey.grid.has_run(run)
 
   if folder.own_cell is some(own) { grid.one_cell_for_each_run(survey.grid, own, run, cell, run) }
+}
+
+// Whether each of these folders is a try of the same run as one of the others, and shows the same.
+pub spec fn are_repeats(folders: [Folder], others: [Folder]) -> Bool {
+  every each in folders {
+    any other in others {
+      each.own_cell == other.own_cell
+        and each.cells == other.cells
+        and each.activity == other.activity
+        and each.evidence == other.evidence
+    }
+  }
+}
+
+// More tries change no run's state, if each leaves just what an earlier one did.
+pub proof fn repeated_tries_change_nothing(before: Survey, after: Survey) {
+  require identical(after.grid, before.grid) and identical(after.criteria, before.criteria)
+  require are_repeats(after.folders, before.folders) and are_repeats(before.folders, after.folders)
+  claim after.states == before.states
+
+  same_expectation(before, after)
+  prove every cell in 0..before.states.size { after.states[cell] == before.states[cell] } by {
+    same_state(
+      cell, before.folders, after.folders, before.criteria, before.expectation.required,
+      after.expectation.required,
+    )
+  }
 }
 
 pub fn Survey.of(take grid: Grid, take folders: List<Folder>, criteria: Criteria) -> Survey {

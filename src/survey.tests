@@ -78,3 +78,30 @@ test "a chance match isn't named like a run, but still holds it back" {
   expect not is_named_like_run(name, "V20_d1 V30_d1")
   expect Folder.unseen(name, grid_of("V20_d1 V30_d1")).cells == [0]
 }
+
+// These are in order of name.
+type Output = drop | log | plot
+
+data Try { cell: Cell, kind: Kind, outputs: List<Output> }
+
+test "outputs are expected and ordered by how many runs have them" (tries: List<Try>) {
+  grid = grid_of("1_3 2_4")
+  folders = tries.map(each => {
+    var found = folder(grid, each.cell, each.kind)
+    found.evidence.outputs = Set.of(each.outputs.map(output => Text(output.name)))
+    if each.kind is :bad { found.evidence.crash = "it left the core dump core" }
+    found
+  })
+
+  runs = tries.filter(each => each.kind is :good).group_by(each => each.cell).values()
+  var expected = Expectation { required: [] }
+  for count in reverse 1..=runs.size {
+    for output in Output.all {
+      if runs.count(run => run.any(each => each.outputs.has(output))) != count { continue }
+      edit list = if count >= runs.size - count { expected.required } else { expected.rare }
+      list.push(output.name)
+    }
+  }
+
+  expect Survey.of(grid, folders, Criteria {}).expectation == expected
+}

@@ -1,0 +1,49 @@
+part of survey
+
+proof fn same_size(a: SpecSet<Int>, b: SpecSet<Int>) {
+  require every cell: Int { a.has(cell) == b.has(cell) }
+  claim a.size() == b.size()
+
+  pigeonhole(a.keys(), cell => cell, b.keys())
+  pigeonhole(b.keys(), cell => cell, a.keys())
+}
+
+proof fn same_votes(before: [Folder], after: [Folder], criteria: Criteria, having: [Text]) {
+  require are_repeats(after, before) and are_repeats(before, after)
+  claim healthy_runs(after, criteria, having).size()
+    == healthy_runs(before, criteria, having).size()
+
+  same_size(healthy_runs(after, criteria, having), healthy_runs(before, criteria, having))
+}
+
+proof fn same_expectation(before: Survey, after: Survey) {
+  require identical(after.criteria, before.criteria)
+  require are_repeats(after.folders, before.folders) and are_repeats(before.folders, after.folders)
+  claim every output: Text {
+    after.expectation.required.has(output) == before.expectation.required.has(output)
+  }
+
+  criteria = before.criteria
+  same_votes(before.folders, after.folders, criteria, [])
+  prove every output: Text {
+    healthy_runs(after.folders, criteria, [output]).size()
+      == healthy_runs(before.folders, criteria, [output]).size()
+  } by {
+    same_votes(before.folders, after.folders, criteria, [output])
+  }
+}
+
+proof fn same_state(
+  cell: Int,
+  before: [Folder],
+  after: [Folder],
+  criteria: Criteria,
+  was: [Text],
+  now: [Text],
+) {
+  require are_repeats(after, before) and are_repeats(before, after)
+  require every output: Text { now.has(output) == was.has(output) }
+  claim true_state(cell, after, criteria, now) == true_state(cell, before, criteria, was)
+
+  prove true_state(cell, after, criteria, now) == true_state(cell, after, criteria, was)
+}
