@@ -2,7 +2,6 @@
 
 ## Open questions
 - **Should a retry be judged by the try that it links to?** A link to another folder of the same run counts in judging, and `V30_retry` is now such a folder. So with `V30_retry/restart -> ../V30`, the old `restart/solver.log` fails a retry that finished, and `--job-log` doesn't reach into `restart/`. We keep that, since the ticket has all other files count as today. The alternative is to treat it like a link to a run with other settings.
-- **Should a run have one vote on the inferred outputs?** Each healthy-looking folder has one, and that now includes retries. So many tries that were cut short silently can outvote the finished runs, and then count as done, with "Under half of the runs have…" and no exit 0. `--expect` or `--success` prevents it. The alternative is to count only each run's latest folder.
 
 ## Rules that must always hold
 1. A run with a growing file, in any try, is neither on the rerun list nor given up.
@@ -12,6 +11,7 @@
 5. Different spellings of one decimal value are one setting, and different values never are.
 6. A survey changes nothing in the result folders.
 7. Exit 0 means that every run is done, and no folder named like a run went unjudged.
+8. Once it has stopped, a try that leaves the same files as an earlier try of its run changes no run's state.
 
 ## Other rules
 - A region is an unbroken range of values for each setting. Regions may overlap, so their counts may add up to more than the rerun list. None is covered by the others, and none includes a running or unreadable run.
@@ -32,6 +32,7 @@
 - In an inferred pattern, the dash in `V-20` is a separator, unless other names have none there. The dot in `V.20` is a decimal point. The `p` in `3p5` is a decimal point, unless settings are run together, as in `v20p3n25`.
 - In a pattern, a `*` takes as little as it can, and a value as much as lets the rest fit. So `*{V}V` reads `run-20V` as -20, and `*-{V}V` reads it as 20.
 - A missing run's folder is named with each value's commonest spelling, and nothing in place of a `*`.
+- The inferred outputs, and those under "Under half of the runs have…", are ordered by how many runs have them, and then by name.
 - Inferred outputs ignore the numbers in file names, with their signs and points, so any `frame_*.vtk` will do. Hidden files and `*.err` are never inferred.
 - `--expect` and `--log` match a file's name or its path in the run, with `*` and `?`. Words match whole, in any case and in any color. A terminal's code parts two words, but isn't the space or hyphen of a denial. A file with a NUL in its first 16 bytes isn't searched.
 - Every log in a folder counts, even one left by an earlier try, unless `--job-log` names it as an earlier try's.

@@ -61,6 +61,8 @@ Otherwise it has **failed** if any of these is so:
 holes sweep --expect drop.csv --success End --list
 ```
 
+Each run has one vote on the inferred outputs, however many folders it has. It votes if any of them has stopped and looks healthy, which is to say that it would be done if no file were expected. The run has an output if one of those folders does. Each folder is still judged alone, so two unfinished tries don't add up to a finished run.
+
 Failure and success words don't count where they follow the whole word "no", "not" or "non" and exactly one space or hyphen, as in "No NaN found" or "non-fatal". No more context than that is read, and `--failure 'not converged'` finds that phrase itself.
 
 A run that can't be examined is **unreadable**, and isn't rerun, since it may be growing. So is one that would fail, with no failure word and no core dump, if it holds a broken link that points outside the surveyed folder, as to another node's disk. Its line under "Left alone" names the link. If those files are gone for good, remove the link.
@@ -113,11 +115,13 @@ The proofs cover every survey that finishes. That it does finish, and isn't refu
 
 **Growing runs.** Proved: two looks at a folder only count as stopped if they agree, no writer was found, and the settling time has passed. No run that's on the rerun list or given up has the values of a folder that fits and doesn't count as stopped. That also holds with a value replaced by a longer number that it was found to be cut from. Such a folder that doesn't fit keeps off both lists each run whose values were found in its name. Only tested: finding those numbers and values, listing the folders, and taking the looks. The tests change a file's size, time, identity and name one at a time, and fail each disk call in turn. A write that changes none of those can only be seen while the file is open.
 
-**The rerun list.** Proved, from what was seen in the folders: whether each run is done, missing, failed, running or unreadable. Each missing or failed run is either on the list, once and with that state, or given up, and never both. No other run is either, so never one that finished in any folder whose name fits. Only tested: finding the files, telling them from those of a linked run or an earlier try, finding where a broken link points, knowing a core dump, finding the words and their denials in the logs, and inferring which files are expected.
+**The rerun list.** Proved, from what was seen in the folders: whether each run is done, missing, failed, running or unreadable. Each missing or failed run is either on the list, once and with that state, or given up, and never both. No other run is either, so never one that finished in any folder whose name fits. Only tested: finding the files, telling them from those of a linked run or an earlier try, finding where a broken link points, knowing a core dump, and finding the words and their denials in the logs.
+
+**Expected outputs.** Proved, from what was seen in the folders: with `--expect`, they're the ones that were given. Otherwise they're the ones that at least half of the voting runs have, with one vote for each run, and the rest are the ones that under half have. In a given grid, more tries change no run's state if the same was seen in each as in an earlier try of its run. Only tested: telling which output a file is, and the order of the two lists.
 
 **Giving up.** Proved, from what was seen in the folders: a run's tries are the sum over its folders, each counted once and as at least one. A run is given up just when it has failed and has at least `--max-tries` tries, and so never without that option. Only tested: counting the jobs in a folder, telling that two names lead to one folder, and choosing the latest folder.
 
-**The exit code.** Proved: it follows the table above, given the runs' states and what was seen of the folders. Only tested: telling which folders are named like runs, noticing one that appears during the survey, and finding the outputs that under half of the runs have.
+**The exit code.** Proved: it follows the table above, given the runs' states and what was seen of the folders. Only tested: telling which folders are named like runs, and noticing one that appears during the survey.
 
 **Regions.** Proved: each region has only missing or failed runs, and together they have them all. Only tested: that they're few. They're found greedily, so they may not be the very fewest.
 

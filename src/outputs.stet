@@ -126,23 +126,50 @@ fn Evidence.note_crash(edit self, reason: Str) {
 // The outputs that each run needs, and the inferred ones that too few runs have, commonest first.
 pub data Expectation { required: List<Text>, rare: List<Text> = [] }
 
-// Unless the user said, each run needs what at least half of the runs that look healthy have.
-pub fn Criteria.expectation(self, runs: [Evidence]) -> Expectation {
-  if not @expected.is_empty() { return Expectation { required: @expected } }
-  var counts = Map<Text, Int>(), healthy = 0
-  for run in runs {
-    if @failure(run, []) is not none { continue }
-    healthy += 1
-    for kind in run.outputs { counts.increment(kind) }
+// The runs that look healthy, and those of them that have each output. These are sets, so a run
+// counts once however many of its folders are added.
+pub type Votes { pub readonly runs: Set<Int>, pub readonly by_output: Map<Text, Set<Int>> }
+  claim every _, runs in @by_output { runs.size > 0 }
+
+pub fn Votes.new() -> Votes { Votes { runs: Set(), by_output: Map() } }
+
+pub spec fn Votes.has(self, output: Text, run: Int) -> Bool {
+  @by_output.get(output) is some(runs) and runs.has(run)
+}
+
+pub fn Votes.add(edit self, run: Int, outputs: Set<Text>) {
+  claim every each: Int { @runs.has(each) == (each == run or (old @runs).has(each)) }
+  claim every output: Text, each: Int {
+    @has(output, each) == ((each == run and outputs.has(output)) or (old self).has(output, each))
   }
 
-  var expectation = Expectation { required: [] }
-  for entry in counts.entry_list().sorted_by(entry => (-entry.value, entry.key[..])) {
-    edit list = if 2 * entry.value >= healthy { expectation.required } else { expectation.rare }
-    list.push(entry.key)
+  @runs.add(run)
+  for added in outputs {
+    invariant every _, runs in @by_output { runs.size > 0 }
+    invariant every output: Text, each: Int {
+      (@by_output.get(output) is some(runs) and runs.has(each))
+        == ((each == run and outputs.has(output) and not _rest.has(output))
+          or (old self).has(output, each))
+    }
+
+    @by_output.get_or_insert(added, Set()).add(run)
+  }
+}
+
+// Each run needs what at least half of those that voted have.
+pub fn Votes.expectation(self) -> Expectation {
+  claim every output: Text {
+    result.required.has(output)
+        == (@by_output.get(output) is some(runs) and 2 * runs.size >= @runs.size)
+      and result.rare.has(output)
+        == (@by_output.get(output) is some(runs) and 2 * runs.size < @runs.size)
   }
 
-  expectation
+  kinds = @by_output.keys().sorted_by(kind => (-@by_output[kind].size, kind[..]))
+  Expectation {
+    required: kinds.filter(kind => 2 * @by_output[kind].size >= @runs.size),
+    rare: kinds.filter(kind => 2 * @by_output[kind].size < @runs.size),
+  }
 }
 
 pub spec fn Criteria.are_met(self, run: Evidence, required: [Text]) -> Bool {

@@ -1,10 +1,25 @@
+import ./grid { Grid }
 import ./pattern { Pattern }
+import ./survey { Folder, Survey }
 
 fn evidence(files: Str, criteria: Criteria = Criteria {}, log_says: Str? = none) -> Evidence {
   var run = Evidence {}
   for file in files.words() { run.add_file(criteria, file) }
   if log_says is some(word) { run.add_log(criteria, "solver.log", Set.of([copy word])) }
   run
+}
+
+// Returns what's expected of a sweep whose runs have one folder each, and have all stopped.
+fn expected_of(runs: [Evidence], criteria: Criteria = Criteria {}) -> Expectation {
+  names = List.filled_by(runs.size, at => "V{at}")
+  grid = Grid.of(Pattern.parse(`V{V}`), names, [], 100)
+  folders = List.filled_by(runs.size, at => Folder {
+    ..Folder.unseen(names[at], grid),
+    activity: :quiet,
+    evidence: runs[at],
+  })
+
+  Survey.of(grid, folders, criteria).expectation
 }
 
 test "runs need what at least half of them have, whatever numbers are in the names" {
@@ -15,7 +30,7 @@ test "runs need what at least half of them have, whatever numbers are in the nam
     evidence("in.cfg"),
   ]
 
-  expectation = Criteria {}.expectation(runs)
+  expectation = expected_of(runs)
   expect expectation
     == Expectation { required: ["in.cfg", "V*.csv", "frames/f_*.vtk"], rare: ["notes.txt"] }
   expect Criteria {}.failure(runs[0], expectation.required) is none
@@ -31,7 +46,7 @@ test "runs that plainly failed don't set the standard, even if they're most" {
     evidence("dump.txt", log_says: "diverged"),
   ]
 
-  expect Criteria {}.expectation(runs).required == ["drop.csv"]
+  expect expected_of(runs).required == ["drop.csv"]
   expect runs.map(run => Criteria {}.failure(run, ["drop.csv"]) else "done") == [
     "done",
     "it has no output",
@@ -44,7 +59,7 @@ test "runs that plainly failed don't set the standard, even if they're most" {
 test "the user's list replaces the inferred one" {
   criteria = Criteria { expected: ["f_99.*"] }
   runs = [evidence("frames/f_99.vtk core.csv", criteria), evidence("frames/f_98.vtk", criteria)]
-  required = criteria.expectation(runs).required
+  required = expected_of(runs, criteria).required
   expect criteria.failure(runs[0], required) is none
   expect criteria.failure(runs[1], required) == "f_99.* is missing or empty"
 }
@@ -63,7 +78,7 @@ test "which files are logs" {
 
 test "an output that under half of the runs have isn't needed" {
   runs = [evidence("a b"), evidence("a b"), evidence("a"), evidence("a"), evidence("a")]
-  expect Criteria {}.expectation(runs) == Expectation { required: ["a"], rare: ["b"] }
+  expect expected_of(runs) == Expectation { required: ["a"], rare: ["b"] }
 }
 
 test "a hidden file is no output, unless the user asks for it" {

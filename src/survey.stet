@@ -3,7 +3,7 @@ part proofs/survey
 
 import ./activity { Activity }
 import ./grid { Grid }
-import ./outputs { Criteria, Evidence, Expectation, TryLimit }
+import ./outputs { Criteria, Evidence, Expectation, TryLimit, Votes }
 import ./pattern { Reading }
 import ./regions { Region }
 
@@ -268,9 +268,7 @@ pub fn Survey.of(take grid: Grid, take folders: List<Folder>, criteria: Criteria
   claim identical(result.grid, grid) and identical(result.folders, folders)
   claim identical(result.criteria, criteria)
 
-  stopped = folders.filter(folder => not folder.is_stray() and folder.activity is :quiet)
-  expectation = criteria.expectation(stopped.map(folder => folder.evidence))
-
+  expectation = expectation_of(folders, criteria)
   var states = List.filled(grid.cell_count, State.missing)
   for at, folder in folders {
     invariant every cell in 0..states.size {
@@ -302,6 +300,24 @@ pub fn Survey.of(take grid: Grid, take folders: List<Folder>, criteria: Criteria
     given_up: cells_where(is_given_up),
     regions: cover,
   }
+}
+
+fn expectation_of(folders: [Folder], criteria: Criteria) -> Expectation {
+  claim is_true_expectation(result, folders, criteria)
+
+  if not criteria.expected.is_empty() { return Expectation { required: criteria.expected } }
+  var votes = Votes.new()
+  for at, folder in folders {
+    invariant are_votes_of(votes, folders[..at], criteria)
+
+    cell = folder.own_cell else continue
+    if folder.activity is :quiet and criteria.failure(folder.evidence, []) is none {
+      votes.add(cell, folder.evidence.outputs)
+    }
+  }
+
+  proof votes_are_counted(votes, folders, criteria)
+  votes.expectation()
 }
 
 // A folder that looks stopped and unfinished may be growing behind a link that's broken here.

@@ -47,3 +47,31 @@ proof fn same_state(
 
   prove true_state(cell, after, criteria, now) == true_state(cell, after, criteria, was)
 }
+
+spec fn are_votes_of(votes: Votes, folders: [Folder], criteria: Criteria) -> Bool {
+  every cell: Int {
+    votes.runs.has(cell) == healthy_runs(folders, criteria, []).has(cell)
+  }
+    and every output: Text, cell: Int {
+      votes.has(output, cell) == healthy_runs(folders, criteria, [output]).has(cell)
+    }
+}
+
+proof fn votes_are_counted(votes: Votes, folders: [Folder], criteria: Criteria) {
+  require are_votes_of(votes, folders, criteria)
+  claim healthy_runs(folders, criteria, []).size() == votes.runs.size
+  claim every output: Text {
+    healthy_runs(folders, criteria, [output]).size()
+      == if votes.by_output.get(output) is some(runs) { runs.size } else { 0 }
+  } by {
+    if votes.by_output.get(output) is some(runs) {
+      prove every cell: Int { runs.has(cell) == votes.has(output, cell) }
+      same_size(SpecSet.of(runs.keys()), healthy_runs(folders, criteria, [output]))
+    } else {
+      prove every cell: Int { not votes.has(output, cell) }
+      same_size(SpecSet<Int>(), healthy_runs(folders, criteria, [output]))
+    }
+  }
+
+  same_size(SpecSet.of(votes.runs.keys()), healthy_runs(folders, criteria, []))
+}
