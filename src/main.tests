@@ -1049,3 +1049,20 @@ test "a try that crashed adds nothing to its run's vote" with scenarios {
     expect result.stderr.contains("Under half of the runs have plot.png.")
   })
 }
+
+test "a run's retries don't change how the names are read" with scenarios {
+  with_sweep("d1.5.4711 d2.5.4712", () => {
+    write_logs("d2.4713", "diverged\n")
+    before = section("Outcome", at_once)
+    expect before[0].starts_with("2 done, ") and before[0].ends_with(", 1 failed")
+    write_logs("d2.4713_retry d2.4713_retry2", "diverged\n")
+    expect section("Outcome", at_once) == before
+  })
+}
+
+test "the retries of another ink don't take the survey over" with scenarios {
+  with_sweep("V20_inkA V30_inkA V20_inkB", () => {
+    write_logs("V40_inkA V30_inkB V30_inkB_retry V30.0_inkB_retry2", "diverged\n")
+    expect section("To rerun", at_once) == ["V40_inkA: solver.log says 'diverged'"]
+  })
+}
