@@ -106,3 +106,33 @@ test "a retry suffix is never part of an inferred pattern, or read by one" {
   pattern = infer(["V20_retry0.5", "V20_retry1.5"]) else panic("they have numbers")
   expect pattern.read_folder("V20_retry2") is none
 }
+
+type Value = Int where 1 <= it <= 4
+
+// Forms that compete to be the pattern. Some fit the names of others.
+table Form | before: Str | after: Str {
+  plain    | "V"         | ""
+  dashed   | "V-"        | ""
+  ink_a    | "V"         | "_inkA"
+  ink_b    | "V"         | "_inkB"
+  sized    | "V"         | "_d1"
+  with_job | "V"         | ".4711"
+}
+
+data Run { form: Form, value: Value }
+data Repeat { suffix_number: u8?, is_respelled: Bool }
+
+fn Run.name(self, padding: Str = "") -> Text { "{@form.before}{padding}{@value}.5{@form.after}" }
+
+test "more tries of the same runs leave the pattern as it was" (runs: List<(Run, List<Repeat>)>) {
+  first_tries = Set.of(runs.map(((run, _)) => run.name()))
+  var all_tries = copy first_tries
+  for (run, repeats) in runs {
+    for repeat in repeats {
+      suffix = if repeat.suffix_number is some(number) { "_retry{number}" } else { "" }
+      all_tries.add(run.name(if repeat.is_respelled { "0" } else { "" }) + suffix)
+    }
+  }
+
+  expect infer(all_tries.keys()) == infer(first_tries.keys())
+}
