@@ -29,6 +29,7 @@
 - A folder that fits by cutting a number short, as `V20_d1.5` fits `V{V}_d{d}.*` with d = 1, is judged as it's read. But while it's growing or unreadable, it also keeps off the list the run that the whole number names. The cut may be at either end. Another setting's value is never part of the number, and nor is a lone dash or dot before it, unless that starts the name.
 - The grid comes from the folders that are there at the start. One that appears or goes during the survey counts as running. If it brings a new value, it's treated as one that doesn't fit, but is always listed under "Left alone", and makes the exit code 3, unless that's 1.
 - Values are exact decimals, so 0.3 and 0.30000000000000004 differ. Units aren't converted, a comma isn't a decimal point, and an exponent has at most three digits.
+- The inferred pattern is the one that fits the most names, and those that differ only in their retry suffixes count as one. In a tie, the form that has more runs wins.
 - In an inferred pattern, the dash in `V-20` is a separator, unless other names have none there. The dot in `V.20` is a decimal point. The `p` in `3p5` is a decimal point, unless settings are run together, as in `v20p3n25`.
 - In a pattern, a `*` takes as little as it can, and a value as much as lets the rest fit. So `*{V}V` reads `run-20V` as -20, and `*-{V}V` reads it as 20.
 - A missing run's folder is named with each value's commonest spelling, and nothing in place of a `*`.

@@ -11,14 +11,16 @@ const forms_to_try = 16
 // Where a number is in a name.
 data Place { start: Size, end: Size }
 
-// Returns the pattern that fits the most folders, or none if no name has a number outside its retry
-// suffixes.
+// Returns the pattern that fits the most names, once their retry suffixes are off, or none if no
+// name then has a number.
 pub fn infer(folders: [Text]) -> Pattern? {
-  names = folders.map(folder => retries.without_suffixes(folder))
-  var counts = Map<List<Text>, Int>()
+  names = Set.of(folders.map(folder => Text(retries.without_suffixes(folder)))).keys()
+
+  // A form is as common as its runs, so another try of one, in any spelling, doesn't reorder them.
+  var counts = Map<List<Text>, Int>(), runs = Set<Text>()
   for name in names {
     texts = texts_around_numbers(name)
-    if texts.size > 1 { counts.increment(texts) }
+    if texts.size > 1 and runs.add((texts + values_in(name)).join("/")) { counts.increment(texts) }
   }
 
   // One form can fit another's names, as V{V} fits V-20. In a tie the commoner form wins, so a dash
@@ -85,6 +87,10 @@ fn texts_around_numbers(name: Str) -> List<Text> {
 
   texts.push(name[done..])
   texts
+}
+
+fn values_in(name: Str) -> List<Text> {
+  find_numbers(name).filter_map(place => Number.read(name[place.start..place.end])?.text())
 }
 
 // A p is a decimal point in V20_pw3p5. Where settings are run together, as in v20p3n25, it's more

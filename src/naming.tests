@@ -126,13 +126,16 @@ fn Run.name(self, padding: Str = "") -> Text { "{@form.before}{padding}{@value}.
 
 test "more tries of the same runs leave the pattern as it was" (runs: List<(Run, List<Repeat>)>) {
   first_tries = Set.of(runs.map(((run, _)) => run.name()))
+  pattern = infer(first_tries.keys())
   var all_tries = copy first_tries
   for (run, repeats) in runs {
+    // A folder that doesn't fit is no run's, so another spelling of it is a name of its own.
+    does_fit = pattern?.read(run.name()) is not none
     for repeat in repeats {
       suffix = if repeat.suffix_number is some(number) { "_retry{number}" } else { "" }
-      all_tries.add(run.name(if repeat.is_respelled { "0" } else { "" }) + suffix)
+      all_tries.add(run.name(if repeat.is_respelled and does_fit { "0" } else { "" }) + suffix)
     }
   }
 
-  expect infer(all_tries.keys()) == infer(first_tries.keys())
+  expect infer(all_tries.keys()) == pattern
 }
