@@ -1066,3 +1066,71 @@ test "the retries of another ink don't take the survey over" with scenarios {
     expect section("To rerun", at_once) == ["V40_inkA: solver.log says 'diverged'"]
   })
 }
+
+test "a finished retry isn't failed by the try that it links to" with scenarios {
+  with_sweep("V20 V30_retry", () => {
+    write_logs("V30", "diverged\n")
+    link("sweep/V30_retry/restart", "../V30")
+    result = run_command("sweep {at_once}")
+    expect result.exit_code == 0 and result.stdout.contains("Outcome:\n  2 done\n")
+  })
+}
+
+test "a link to a part of an earlier try can finish a retry, but not to the whole" with scenarios {
+  (target, exit_code) = each(("../V30", 1), ("../V30/out", 0), ("../V30/out/drop.csv", 0))
+  with_sweep("V20", () => {
+    write_files("V30/out/drop.csv=1; V30/solver.log=step 1; V30_retry/solver.log=End")
+    link("sweep/V30_retry/{if target.ends_with(".csv") { "drop.csv" } else { "restart" }}", target)
+    row = "30,failed,V30_retry,drop.csv is missing or empty\n"
+    expect list("{at_once} --expect drop.csv --success End")
+      == CommandResult { exit_code, stdout: list_header + if exit_code == 1 { row } else { "" } }
+  })
+}
+
+test "a link to a whole folder doesn't hide what a link to a part of it leads to" with scenarios {
+  (earlier, name) = (each("V20", "V30"), each("earlier", "restart"))
+  with_sweep("V20", () => {
+    write_logs("V30", "diverged\n")
+    write_logs("V30_retry", "End\n")
+    write_file("scratch/drop.csv", "1")
+    write_file("sweep/{earlier}/out/mesh.msh", "0")
+    link("sweep/{earlier}/out/data", "/here/scratch")
+    link("sweep/V30_retry/out", "../{earlier}/out")
+    link("sweep/V30_retry/{name}", "../{earlier}")
+    expect list("{at_once} --expect drop.csv") == CommandResult { stdout: list_header }
+  })
+}
+
+test "a try that a retry links to is still judged, and watched for growth" with scenarios {
+  with_sweep("V20 V30", () => {
+    write_logs("V30_retry", "diverged\n")
+    link("sweep/V30_retry/restart", "../V30")
+    expect list(at_once) == CommandResult { stdout: list_header }
+    finish("V30", log: "nan\n")
+    process = start_command("sweep --list --settle 0s --max-tries 2")
+    wait(1s)
+    write_logs("V30", "nan\nnan\n")
+    expect process.wait_for_exit(1m) == 3 and process.stdout() == list_header
+    reason = "running, its files changed during the survey"
+    expect process.stderr() == "holes: V30: {reason}\nholes: V30_retry: {reason}\n"
+  })
+}
+
+test "a retry that is itself a link is a second name for the first try" with scenarios {
+  with_sweep("V20 V30", () => {
+    link("sweep/V30_retry", "V30")
+    link("sweep/V30/next", "../V30_retry")
+    expect list(at_once) == CommandResult { stdout: list_header }
+    finish("V30", log: "diverged\n")
+    expect section("To rerun", at_once) == ["V30_retry: solver.log says 'diverged'"]
+  })
+}
+
+test "a folder that doesn't fit isn't held by a broken link in the try it links to" with scenarios {
+  with_sweep("V20 V30_old", () => {
+    write_logs("V30", "diverged\n")
+    link("sweep/V30/frames", "/node7/frames")
+    link("sweep/V30_old/restart", "../V30")
+    expect list(at_once).stdout == "{list_header}30,failed,V30,solver.log says 'diverged'\n"
+  })
+}
