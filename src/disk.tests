@@ -186,13 +186,28 @@ test "a run isn't judged by the files of the run that it was restarted from" {
   expect evidence.crash is none and evidence.outputs.keys() == ["out/drop.csv"]
 }
 
-// Once V4 is a link to scratch/run, these are the folders of three runs.
-table Spot | path: Str      | is_run: Bool {
-  first    | "sweep/V1"     | true
-  inner    | "sweep/V1/out" | false
-  second   | "sweep/V2"     | true
-  linked   | "sweep/V4"     | true
-  scratch  | "scratch/run"  | true
+// Once V4 is a link to scratch/run, these are the folders of three runs, and some other folders.
+table Spot  | path: Str            | is_run: Bool {
+  first     | "sweep/V1"           | true
+  inner     | "sweep/V1/out"       | false
+  second    | "sweep/V2"           | true
+  linked    | "sweep/V4"           | true
+  scratch   | "scratch/run"        | true
+  retry     | "sweep/V1_retry"     | true
+  in_retry  | "sweep/V1_retry/out" | false
+  respelled | "sweep/V2.0"         | true
+  meshes    | "meshes"             | false
+}
+
+// Makes the spots that the disk starts without. Each has something that would show in a judgment.
+fn make_other_spots() {
+  for spot in [Spot.retry, :in_retry, :respelled, :meshes] {
+    io.make_folders(path_to(spot.path))
+    io.save(path_to("{spot.path}/{spot.name}.log"), if spot is :retry { "nan" } else { "End" })
+  }
+
+  file_details.make_symlink("/node7/frames", at: "sweep/V2.0/frames")
+  file_details.make_symlink("/here/meshes", at: "sweep/V1_retry/out/meshes")
 }
 
 data Link { from: Spot, to: Spot, sorts_first: Bool }
@@ -211,6 +226,11 @@ fn evidence_now() -> List<Evidence> {
 
 test "links to runs' folders change nothing that any run is judged by" (links: Links) {
   file_details.make_symlink("/here/scratch/run", at: "sweep/V4")
+  make_other_spots()
+  for number, link in links {
+    if not link.to.is_run { link.make(number) }
+  }
+
   before = evidence_now()
   for number, link in links {
     if link.to.is_run { link.make(number) }
@@ -235,6 +255,7 @@ test "each file is found by its own path and through each link, whatever other l
   links: Links,
 ) {
   io.make_folders("sweep/V4")
+  make_other_spots()
   for number, link in links { link.make(number) }
 
   found = entries_of("/here/sweep", "V1").map(entry => entry.name)
