@@ -1,7 +1,7 @@
 # Notes
 
 ## Open questions
-- **Should a retry be judged by the try that it links to?** A link to another folder of the same run counts in judging, and `V30_retry` is now such a folder. So with `V30_retry/restart -> ../V30`, the old `restart/solver.log` fails a retry that finished, and `--job-log` doesn't reach into `restart/`. We keep that, since the ticket has all other files count as today. The alternative is to treat it like a link to a run with other settings.
+None.
 
 ## Rules that must always hold
 1. A run with a growing file, in any try, is neither on the rerun list nor given up.
@@ -12,6 +12,7 @@
 6. A survey changes nothing in the result folders.
 7. Exit 0 means that every run is done, and no folder named like a run went unjudged.
 8. Once it has stopped, a try that leaves the same files as an earlier try of its run changes no run's state.
+9. A link to the whole folder of another try never decides whether a folder finished or failed.
 
 ## Other rules
 - A region is an unbroken range of values for each setting. Regions may overlap, so their counts may add up to more than the rerun list. None is covered by the others, and none includes a running or unreadable run.
@@ -39,7 +40,8 @@
 - Every log in a folder counts, even one left by an earlier try, unless `--job-log` names it as an earlier try's.
 - Links are followed, except those that lead to a folder above them or above the runs. Such a link, or one that's broken or goes round in a circle, makes a run unreadable if it stands in place of the run, and inside a run is a missing file, unless it's a broken one that points outside the sweep (see README.md).
 - Where a broken link points is found by following every link on the way. A run's own folder counts as inside the sweep, even if it's on another disk. If several links point outside, the first is named.
-- A subfolder's files count under its own name and under each link to it. A link that can be reached by several paths is only followed by the one with the fewest links.
-- A link to the whole folder of a run with other settings is watched for growth, but its files don't count in judging. A link to a file or a subfolder there does count, as a shared mesh should.
+- A subfolder's files count under its own name and under each link to it. A link that can be reached by several paths is only followed by the one with the fewest links, among those that count in judging.
+- A folder that fits is left out of judging another wherever it's behind a link, even one to the folder above it. That goes for the broken links of a folder named like a run, too. A real subfolder is only left out if it's a run with other settings.
+- A linked run or try has to be watched, so if it can't be listed, the folder that links to it is unreadable as well.
 - A file that's dated in the future counts as just written. `--settle 0s` turns the test of age off altogether.
 - Where an inference looks doubtful, the report says so under "Worth checking". With `--list`, that and the folders that were left alone or don't fit go to standard error.

@@ -65,6 +65,8 @@ Each run has one vote on the inferred outputs, however many folders it has. It v
 
 Failure and success words don't count where they follow the whole word "no", "not" or "non" and exactly one space or hyphen, as in "No NaN found" or "non-fatal". No more context than that is read, and `--failure 'not converged'` finds that phrase itself.
 
+A link to the whole folder of another run or another try, such as `V30_retry/restart -> ../V30`, is watched for growth, but its files don't count in judging, for better or worse. That folder is judged under its own name. A link to a file or a subfolder there does count, as a shared mesh should.
+
 A run that can't be examined is **unreadable**, and isn't rerun, since it may be growing. So is one that would fail, with no failure word and no core dump, if it holds a broken link that points outside the surveyed folder, as to another node's disk. Its line under "Left alone" names the link. If those files are gone for good, remove the link.
 
 ## Survey, rerun, and survey again

@@ -112,7 +112,7 @@ fn first_look(
   // A run's own folder is part of the sweep, even if it's on another disk.
   inside = [top, entries[0].place]
   if folder.own_cell is some(cell) {
-    files = own_files(entries, [cell], owners)
+    files = own_files(top, folder.name, entries, [cell], owners) catch e { return failed_look(e) }
     history = history_in(files, criteria.job_logs, inside) catch e { return failed_look(e) }
     folder.place = entries[0].place
     folder.job_count = history.job_count
@@ -121,7 +121,10 @@ fn first_look(
       return failed_look(e)
     }
   } else if entries.any(entry => entry.stat.kind is :link) and folder.is_named_like_run(grid) {
-    files = own_files(entries, folder.cells, owners)
+    files = own_files(top, folder.name, entries, folder.cells, owners) catch e {
+      return failed_look(e)
+    }
+
     folder.evidence.outside_link = broken_link_out_of(inside, files) catch e {
       return failed_look(e)
     }
@@ -144,7 +147,9 @@ fn failed_look(error: io.Error) -> Look {
 }
 
 // Lists a run's folder and every file and folder in it, following links.
-fn entries_of(top: Str, run: Str) -> List<Entry> {
+fn entries_of(top: Str, run: Str) -> List<Entry> { entries_except(top, run, _ => false) }
+
+fn entries_except(top: Str, run: Str, is_left_out: fn(Entry) -> Bool) -> List<Entry> {
   path = path_to("{top}/{run}")
   stat = io.stat(path) else {
     is_broken_link = io.exists(path)
@@ -165,6 +170,7 @@ fn entries_of(top: Str, run: Str) -> List<Entry> {
     next += 1
     if entry.stat.kind is not :folder { continue }
     for child in children_of(top, entry) {
+      if is_left_out(child) { continue }
       if child.stat.kind is :folder and child.link is some(link) {
         if child.place != place and followed.add(link) { waiting.push_back(child) }
       } else {
@@ -275,18 +281,33 @@ fn file_with_writer(entries: [Entry]) -> Text? {
   none
 }
 
-// A run may link to the one that it was restarted from, but isn't judged by that one's files.
-// Each folder has to come before what's in it.
-fn own_files(entries: [Entry], own_cells: [Int], owners: Owners) -> List<Entry> {
-  var files = List<Entry>(), foreign_folders = Set<Text>()
-  for entry in entries {
-    is_foreign = (entry.name.cut_last('/') is (parent, some(_)) and foreign_folders.has(parent))
-      or (owners.get(entry.place) is some(cells) and not cells.any(cell => own_cells.has(cell)))
-    if entry.stat.kind is :folder and is_foreign { foreign_folders.add(entry.name) }
-    if entry.stat.kind is not :folder and not is_foreign { files.push(entry) }
+// A folder may link to the run or the try that it was restarted from, but isn't judged by that
+// one's files. They can't just be dropped from `entries`, where each link is followed by one path.
+fn own_files(
+  top: Str,
+  run: Str,
+  entries: [Entry],
+  own_cells: [Int],
+  owners: Owners,
+) -> List<Entry> {
+  home = entries[0].place
+  if not entries[1..].any(entry => entry.is_foreign(home, own_cells, owners)) {
+    return files_in(entries)
   }
 
-  files
+  files_in(entries_except(top, run, entry => entry.is_foreign(home, own_cells, owners)))
+}
+
+fn files_in(entries: [Entry]) -> List<Entry> {
+  entries.filter(entry => entry.stat.kind is not :folder)
+}
+
+// Whether this is a whole folder that's judged under its own name, and so isn't part of the one at
+// `home`. A real subfolder stays part of it, unless it's a run with other settings.
+fn Entry.is_foreign(self, home: Str, own_cells: [Int], owners: Owners) -> Bool {
+  cells = owners.get(@place) else return false
+  is_behind_link = @place != "{home}/{@name}"
+  is_behind_link or not cells.any(cell => own_cells.has(cell))
 }
 
 // A job whose log is on a disk that this machine doesn't see is still a try, and may be running.

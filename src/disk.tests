@@ -239,11 +239,24 @@ test "links to runs' folders change nothing that any run is judged by" (links: L
   expect evidence_now() == before
 }
 
-test "a link to another folder of the same run, or to a part of any run, still counts" {
+test "a link to a part of any run counts, but not one to another folder of the same run" {
   io.make_folders("sweep/V2.0")
   file_details.make_symlink("../V2", at: "sweep/V2.0/earlier")
+  file_details.make_symlink("earlier/solver.log", at: "sweep/V2.0/first.txt")
   file_details.make_symlink("../V1/out", at: "sweep/V2.0/mesh")
-  expect evidence_now()[2].outputs.keys() == ["earlier/solver.log", "mesh/drop.csv"]
+  expect evidence_now()[2].outputs.keys() == ["first.txt", "mesh/drop.csv"]
+}
+
+test "an earlier try doesn't count behind a link to the folder that it's in" {
+  file_details.make_symlink("/here/scratch/run", at: "sweep/V1_retry")
+  file_details.make_symlink("/here/scratch", at: "sweep/V1/scratch")
+  expect evidence_now()[0].outputs.keys() == ["out/drop.csv"]
+}
+
+test "a real subfolder counts even if it's named as a try, but not if it's another run" {
+  (name, outputs) = each(("V1_retry", 1), ("V4", 0))
+  file_details.make_symlink("V1/out", at: path_to("sweep/{name}"))
+  expect evidence_now()[0].outputs.size == outputs
 }
 
 test "a link to a run's own subfolder doesn't hide the files in it" {
