@@ -131,4 +131,4 @@ The proofs cover every survey that finishes. That it does finish, and isn't refu
 
 The build refuses any code that writes a file.
 
-A survey of 90,000 small folders took 5 seconds and 85 MB, plus the watch.
+A survey of 90,000 small folders took 5 seconds and 70 MB, plus the watch.
