@@ -3,9 +3,6 @@ part of survey
 proof fn same_size(a: SpecSet<Int>, b: SpecSet<Int>) {
   require every cell: Int { a.has(cell) == b.has(cell) }
   claim a.size() == b.size()
-
-  pigeonhole(a.keys(), cell => cell, b.keys())
-  pigeonhole(b.keys(), cell => cell, a.keys())
 }
 
 proof fn same_votes(before: [Folder], after: [Folder], criteria: Criteria, having: [Text]) {
@@ -28,8 +25,6 @@ proof fn same_expectation(before: Survey, after: Survey) {
   prove every output: Text {
     healthy_runs(after.folders, criteria, [output]).size()
       == healthy_runs(before.folders, criteria, [output]).size()
-  } by {
-    same_votes(before.folders, after.folders, criteria, [output])
   }
 }
 
