@@ -1,7 +1,7 @@
 # Notes
 
 ## Open questions
-None.
+- **Should a finished retry count as done if it links to a try that can't be listed?** The link has to be watched for growth, so the retry is unreadable too, as it is with a link to such a run with other settings. Its run is then left alone, where without the link it would be done. We keep that, since the retry isn't known to have stopped, and so isn't judged either way.
 
 ## Rules that must always hold
 1. A run with a growing file, in any try, is neither on the rerun list nor given up.
@@ -42,6 +42,5 @@ None.
 - Where a broken link points is found by following every link on the way. A run's own folder counts as inside the sweep, even if it's on another disk. If several links point outside, the first is named.
 - A subfolder's files count under its own name and under each link to it. A link that can be reached by several paths is only followed by the one with the fewest links, among those that count in judging.
 - A folder that fits is left out of judging another wherever it's behind a link, even one to the folder above it. That goes for the broken links of a folder named like a run, too. A real subfolder is only left out if it's a run with other settings.
-- A linked run or try has to be watched, so if it can't be listed, the folder that links to it is unreadable as well.
 - A file that's dated in the future counts as just written. `--settle 0s` turns the test of age off altogether.
 - Where an inference looks doubtful, the report says so under "Worth checking". With `--list`, that and the folders that were left alone or don't fit go to standard error.
