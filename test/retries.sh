@@ -2,10 +2,12 @@
 # Retries 101 of 390 runs on real folders. Each retry links to the try before it.
 set -eu
 
+# Checks the exit code, the outcome, and how many runs are listed or given up after several tries.
 expect_outcome() {
   code=0
   "$PROGRAM" sweep --max-tries 4 --watch 0s --settle 0s > out || code=$?
-  actual="$code:$(grep -A 1 -x 'Outcome:' out | tail -n 1 | tr -s ' '); $(grep -c 'tries)' out || :)"
+  outcome=$(grep -A 1 -x 'Outcome:' out | tail -n 1 | xargs)
+  actual="$code: $outcome; $(grep -c 'tries)' out || :)"
   [ "$actual" = "$1" ] || { echo "expected '$1', but got '$actual'"; exit 1; }
 }
 
